@@ -1,0 +1,113 @@
+// The redo log, which holds the new version of every page that one transaction changes.
+//
+// It's written as the file redo.draft, synced, and then renamed to redo. The rename is the commit.
+// So a draft never counts, and a committed log is always whole: a bad page in it is damage, and
+// can't be mistaken for the torn end of a crash.
+//
+// Slot 0 is a header. Each other slot holds a different page, in no order.
+import io
+import ./page { Body, Damaged, page_bytes }
+
+// The header carries a number that no real page has. These are the words of its body.
+const header_number = -1
+const slot_count_word = 0
+const kept_pages_word = 1
+
+// A replay copies up to this many pages at a time.
+const batch_pages = 256
+
+pub type RedoLog {
+  file: io.File,
+  kept_pages: Size,              // the page file's length before the transaction
+  slots: Map<Int, Int> = Map(),  // by page number, in the order of the slots
+}
+
+fn draft_path(folder: Path) -> Path { "{folder}/redo.draft" }
+
+fn committed_path(folder: Path) -> Path { "{folder}/redo" }
+
+pub fn start_draft(folder: Path, kept_pages: Size) -> RedoLog {
+  file = io.create_new(draft_path(folder), replacing: "{folder}/pages")
+  RedoLog { file, kept_pages }
+}
+
+pub fn discard_draft(folder: Path) { io.remove(draft_path(folder), durable: false) }
+
+// A page that's put again takes its old slot, so the log is never larger than what has changed.
+pub fn RedoLog.put(edit self, number: Int, body: Body) {
+  next_slot = @slots.size + 1
+  slot = @slots.get_or_insert(number, next_slot)
+  @file.write_at(slot * page_bytes, page.encode(number, body))
+}
+
+pub fn RedoLog.get(self, number: Int) -> Body? {
+  slot = try @slots.get(number)
+  page.decode(number, read_slot(@file, slot)) else fail damaged(slot)
+}
+
+// Once this returns, the transaction survives a power cut.
+pub fn RedoLog.commit(self, folder: Path) {
+  var header = page.blank()
+  header[slot_count_word] = @slots.size
+  header[kept_pages_word] = @kept_pages
+  @file.write_at(0, page.encode(header_number, header))
+  @file.sync()
+  io.rename(draft_path(folder), committed_path(folder), durable: false)
+  io.sync(folder)
+}
+
+// Returns the log of a transaction that was committed, and may not have reached the page file.
+// All of it is checked here, so a damaged log is never partly replayed.
+pub fn open_committed(folder: Path) -> RedoLog? {
+  file = io.open(committed_path(folder)) catch io.Error { reason: :missing, .. } { return none }
+  header = page.decode(header_number, read_slot(file, 0)) else fail damaged(0)
+  kept_pages = Size.of(header[kept_pages_word]) else fail damaged(0)
+  var slots = Map<Int, Int>()
+  for slot in 1..=header[slot_count_word] {
+    number = page.number_of(read_slot(file, slot)) else fail damaged(slot)
+    if number < 0 or slots.put(number, slot) is not none { fail damaged(slot) }
+  }
+
+  RedoLog { file, kept_pages, slots }
+}
+
+// Copies a committed log into the page file, and then removes it. If this is interrupted, it can
+// be done again from the start.
+pub fn RedoLog.replay(self, folder: Path, pages: io.File) {
+  // The log has every page past this length. If an earlier replay failed to sync those, writing
+  // them again only saves them once they've been cut off.
+  pages.resize(@kept_pages * page_bytes)
+
+  numbers = @slots.keys()
+  var start = 0
+  while start < numbers.size {
+    count = run_length(numbers[start..].first_items(batch_pages))
+    run = @file.read_exact((start + 1) * page_bytes, count * page_bytes)
+      else fail damaged(start + 1)
+
+    pages.write_at(numbers[start] * page_bytes, run)
+    start += count
+  }
+
+  pages.sync()
+
+  // If a power cut brings the log back, it's replayed again, which changes nothing.
+  io.remove(committed_path(folder), durable: false)
+}
+
+// Counts the numbers at the start that go up one by one.
+fn run_length(numbers: [Int]) -> Int {
+  for i, number in numbers {
+    if number != numbers[0] + i { return i }
+  }
+
+  numbers.size
+}
+
+fn read_slot(file: io.File, slot: Int) -> List<u8> {
+  file.read_exact(slot * page_bytes, page_bytes) else fail damaged(slot)
+}
+
+fn damaged(slot: Int) -> Damaged {
+  Damaged { what: "slot {slot} of the redo log is unreadable" }
+}
