@@ -1,0 +1,224 @@
+// Transactions on a file of pages, through a cache of a fixed size.
+//
+// A changed page goes to the redo log, at the commit or when the cache needs its room. Only the
+// replay of a committed log writes to the page file.
+import io
+import ./page { Body, Damaged, page_bytes }
+import ./redo_log { RedoLog }
+
+// Page 0 is the header. These are the words of its body.
+const header_page = 0
+const format_word = 0
+const page_count_word = 1
+const first_free_word = 2
+
+const format = 0x01_74_69_6e_6b  // "knit", version 1
+
+// A free page has this mark in its first word, and the next free page in its second.
+const free_mark = -1
+const end_of_free_list = 0
+
+pub type CachePages = Int where it >= 1
+
+// Where a database is, and how much of it to keep in memory.
+pub data Database { folder: Path, cache_pages: CachePages }
+
+pub data NoDatabase {}
+
+type Frame { number: Int, body: Box<Body>, is_dirty: Bool = false, was_used: Bool = true }
+
+pub type Pager {
+  database: Database,
+  file: io.File,
+  log: RedoLog?,  // has newer pages than the file: a writer's draft, or what a crash left a reader
+  frames: List<Frame> = [],
+  frame_by_page: Map<Int, Size> = Map(),
+  clock_hand: Size = 0,
+}
+
+fn pages_path(folder: Path) -> Path { "{folder}/pages" }
+
+// Makes a database in which pages 1 to `blank_pages` are allocated. Returns false, and changes
+// nothing, if there's one already.
+pub fn create(folder: Path, blank_pages: Size) -> Bool {
+  io.make_folders(folder)
+  _lock = io.lock("{folder}/")
+  if io.exists(pages_path(folder)) {
+    io.sync(folder)  // Whoever made it may have been killed before this.
+    return false
+  }
+
+  if redo_log.open_committed(folder) is not none {
+    fail Damaged { what: "there's a redo log, but no page file" }
+  }
+
+  var header = page.blank()
+  header[format_word] = format
+  header[page_count_word] = 1 + blank_pages
+  var bytes = page.encode(header_page, header).list()
+  for number in 1..=blank_pages { bytes.extend(page.encode(number, page.blank())) }
+  io.save(pages_path(folder), bytes)
+  true
+}
+
+// Runs `work`, which mustn't change a page, on the last committed state. It reads through a log
+// that a crash left, so it works on a full disk, and beside other readers.
+pub fn read<T: Owned, E>(database: Database, work: fn(edit Pager) -> T fails E) -> T {
+  folder = database.folder
+  if not io.exists(pages_path(folder)) { fail NoDatabase {} }
+  _lock = io.lock("{folder}/", shared: true)
+  var pager = Pager {
+    database,
+    file: io.open(pages_path(folder)),
+    log: redo_log.open_committed(folder),
+  }
+
+  pager.check_format()
+  work(edit pager)
+}
+
+// Runs `work`, and saves all that it changed, or nothing if it fails. If this returns, the changes
+// are durable.
+pub fn change<T: Owned, E>(database: Database, work: fn(edit Pager) -> T fails E) -> T {
+  folder = database.folder
+  if not io.exists(pages_path(folder)) { fail NoDatabase {} }
+  _lock = io.lock("{folder}/")
+  file = io.open_to_write(pages_path(folder), create: false)
+  recover(folder, file)
+
+  var pager = Pager { database, file, log: none }
+  pager.check_format()
+  answer = pager.work_and_commit(work) catch e {
+    // This only frees space. The next writer does it too.
+    redo_log.discard_draft(folder) catch _ {}
+    fail e
+  }
+
+  if pager.log is some(log) {
+    log.replay(folder, pager.file) catch e {
+      Log.line("knit: the edit is saved, but stays in the redo log until the next one: {e}")
+    }
+  }
+
+  answer
+}
+
+// Finishes a transaction that was committed, and forgets one that wasn't.
+fn recover(folder: Path, file: io.File) {
+  redo_log.discard_draft(folder)
+  log = redo_log.open_committed(folder) else return
+  io.sync(folder)  // The writer may have been killed between its rename and its sync.
+  log.replay(folder, file)
+}
+
+fn Pager.work_and_commit<T: Owned, E>(edit self, work: fn(edit Pager) -> T fails E) -> T {
+  answer = work(edit self)
+
+  // In this order, neighboring pages can be replayed in one write.
+  dirty = @frames.filter_map(frame => if frame.is_dirty { frame.number } else { none }).sorted()
+  for number in dirty { @write_to_log(@frame_by_page[number]) }
+  if @log is some(log) { log.commit(@database.folder) }
+  answer
+}
+
+fn Pager.check_format(edit self) {
+  if @header(format_word) != format { fail Damaged { what: "the page file has an unknown format" } }
+}
+
+// Lends a page to `look`. Only one page is in use at a time, so a cache of any size will do.
+pub fn Pager.view<T: Owned, E>(edit self, number: Int, look: fn(Body) -> T fails E) -> T {
+  at = @frame_of(number)
+  look(@frames[at].body.value)
+}
+
+pub fn Pager.body_to_edit(edit self, number: Int) -> edit Body fails Damaged | io.Error {
+  at = @frame_of(number)
+  @frames[at].is_dirty = true
+  @frames[at].body.value
+}
+
+fn Pager.header(edit self, word: Int) -> Int { @view(header_page, body => body[word]) }
+
+pub fn Pager.page_count(edit self) -> Int { @header(page_count_word) }
+
+// Returns the number of a blank page. The file only grows if no page is free.
+pub fn Pager.allocate(edit self) -> Int {
+  free = @header(first_free_word)
+  if free != end_of_free_list {
+    next = @next_free(free)
+    @body_to_edit(header_page)[first_free_word] = next
+    @body_to_edit(free).fill(0)
+    return free
+  }
+
+  number = @page_count()
+  @body_to_edit(header_page)[page_count_word] = number + 1
+  _ = @admit(Frame { number, body: Box.of(page.blank()), is_dirty: true })
+  number
+}
+
+pub fn Pager.free(edit self, number: Int) {
+  next = replace(edit @body_to_edit(header_page)[first_free_word], number)
+  edit body = @body_to_edit(number)
+  body.fill(0)
+  body[0] = free_mark
+  body[1] = next
+}
+
+fn Pager.next_free(edit self, number: Int) -> Int {
+  (mark, next) = @view(number, body => (body[0], body[1]))
+  if mark != free_mark {
+    fail Damaged { what: "page {number} is on the free list, but in use" }
+  }
+
+  next
+}
+
+fn Pager.frame_of(edit self, number: Int) -> Size {
+  at = @frame_by_page.get(number) else return @load(number)
+  @frames[at].was_used = true
+  at
+}
+
+fn Pager.load(edit self, number: Int) -> Size {
+  if @log is some(log) and log.get(number) is some(body) {
+    return @admit(Frame { number, body: Box.of(body) })
+  }
+
+  bytes = @file.read_exact(number * page_bytes, page_bytes)
+    else fail Damaged { what: "the page file ends before page {number}" }
+
+  body = page.decode(number, bytes) else fail Damaged { what: "page {number} is unreadable" }
+  @admit(Frame { number, body: Box.of(body) })
+}
+
+// Puts a page in the cache, and returns its position.
+fn Pager.admit(edit self, take frame: Frame) -> Size {
+  at = if @frames.size < @database.cache_pages { @frames.size } else { @evict() }
+  @frame_by_page[frame.number] = at
+  if at == @frames.size { @frames.push(frame) } else { @frames[at] = frame }
+  at
+}
+
+// Vacates a frame that hasn't been used since the clock's hand last passed it.
+fn Pager.evict(edit self) -> Size {
+  while replace(edit @frames[@clock_hand].was_used, false) {
+    @clock_hand = (@clock_hand + 1) % @frames.size
+  }
+
+  at = @clock_hand
+  @clock_hand = (at + 1) % @frames.size
+  if @frames[at].is_dirty { @write_to_log(at) }
+  @frame_by_page.swap_remove(@frames[at].number)
+  at
+}
+
+fn Pager.write_to_log(edit self, at: Size) {
+  if @log is none {
+    @log = redo_log.start_draft(@database.folder, @file.size() / page_bytes)
+  }
+
+  edit log = @log else panic("the draft was just started")
+  log.put(@frames[at].number, @frames[at].body.value)
+  @frames[at].is_dirty = false
+}
