@@ -47,6 +47,20 @@ pub fn Tree.put<k, v>(self, edit pager: Pager, key: [Int; k], value: [Int; v]) {
   set_rows(edit pager.body_to_edit(@root), left_body[height_word] + 1, rows, k + 1)
 }
 
+// Removes a row, if it's there. Pages that are no longer needed are freed.
+pub fn Tree.remove<k, v>(self, edit pager: Pager, key: [Int; k]) {
+  if not @remove_under(edit pager, Node { number: @root }, key) { return }
+
+  // A root that has only one child left takes that child's place.
+  only_child = pager.view(@root, body => {
+    if body[height_word] > 0 and body[count_word] == 1 { @child(body, 0) } else { none }
+  }) else return
+
+  child_body = pager.view(only_child.number, body => body)
+  pager.body_to_edit(@root) = child_body
+  pager.free(only_child.number)
+}
+
 // Passes the rows from `from` on to `visit`, in order, until it returns false.
 pub fn Tree.scan<k, v, E>(
   self,
@@ -149,6 +163,56 @@ fn Tree.insert_row<k, v>(
   Split { key: @share_rows(edit pager, number, sibling, height, rows), sibling }
 }
 
+// Returns true if this leaves the node less than a quarter full.
+fn Tree.remove_under<k, v>(self, edit pager: Pager, node: Node, key: [Int; k]) -> Bool {
+  match pager.view(node.number, body => @find(node, body, key)) {
+    :leaf(_, false) => false
+    :leaf(at, true) => @delete_row(edit pager.body_to_edit(node.number), at)
+    :branch(at, child) => {
+      @remove_under(edit pager, child, key) and @rebalance(edit pager, node.number, max(at, 1))
+    }
+  }
+}
+
+// Merges the children at `at - 1` and `at`, or evens them out if they don't fit in one page.
+// Returns true if this leaves the parent less than a quarter full.
+fn Tree.rebalance<k, v>(self, edit pager: Pager, parent: Int, at: Int) -> Bool {
+  (left, right, height) = pager.view(parent, body => {
+    (@child(body, at - 1).number, @child(body, at).number, body[height_word] - 1)
+  })
+
+  // If these are branches, the right one's first key is the parent's key for it, so it stays valid.
+  var rows = List<Int>()
+  for number in [left, right] {
+    pager.view(number, body => {
+      if body[height_word] != height { fail misplaced(number) }
+      rows.extend(body[rows_at..rows_at + body[count_word] * @row_width(height)])
+    })
+  }
+
+  if rows.size <= room {
+    set_rows(edit pager.body_to_edit(left), height, rows, @row_width(height))
+    pager.free(right)
+    return @delete_row(edit pager.body_to_edit(parent), at)
+  }
+
+  separator = @share_rows(edit pager, left, right, height, rows)
+  start = rows_at + at * (k + 1)
+  pager.body_to_edit(parent)[start..start + k].copy_from(separator)
+  false
+}
+
+// Returns true if this leaves the node less than a quarter full.
+fn Tree.delete_row<k, v>(self, edit body: Body, at: Int) -> Bool {
+  width = @row_width(body[height_word])
+  start = rows_at + at * width
+  end = rows_at + body[count_word] * width
+  body.copy_items(start + width, start, end - start - width)
+  body[end - width..end].fill(0)
+  body[count_word] -= 1
+  body[count_word] * width < room / 4
+}
+
 // Gives each of two siblings half of the rows, and returns the first key of the right one.
 fn Tree.share_rows<k, v>(
   self,
@@ -174,9 +238,7 @@ fn set_rows(edit body: Body, height: Int, rows: [Int], width: Int) {
 
 inline fn Tree.find<k, v>(self, node: Node, body: Body, key: [Int; k]) -> Spot {
   height = body[height_word]
-  if not 0 <= height < node.parent_height {
-    fail Damaged { what: "page {node.number} doesn't belong where it is in its tree" }
-  }
+  if not 0 <= height < node.parent_height { fail misplaced(node.number) }
 
   count = body[count_word]
   if height == 0 {
@@ -220,4 +282,8 @@ inline fn words_at<n>(words: [Int], start: Int) -> [Int; n] {
   var found = [0; n]
   found.copy_from(words[start..start + n])
   found
+}
+
+fn misplaced(number: Int) -> Damaged {
+  Damaged { what: "page {number} doesn't belong where it is in its tree" }
 }

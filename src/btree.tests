@@ -66,3 +66,46 @@ test "a branch that leads back to itself is reported" {
     expect wide.get(edit pager, wide_key(0)) fails Damaged { .. }
   })
 }
+
+test "a shrinking tree agrees with a map, and gives its pages back" {
+  var rng = random.new(2), model = Map<Int, Int>(), keys = List.filled_by(380, i => i - 190)
+  rng.shuffle(edit keys)
+  doomed = each(keys, keys.sorted(), keys.sorted().reversed())
+  with_pager((edit pager) => {
+    for n in keys {
+      wide.put(edit pager, wide_key(n), [n])
+      model[n] = n
+    }
+
+    page_count = pager.page_count()
+    for step, n in doomed {
+      for _ in 0..2 { wide.remove(edit pager, wide_key(n)) }
+      model.swap_remove(n)
+      if step % 95 == 94 { expect_same(edit pager, model) }
+    }
+
+    expect pager.view(wide.root, body => body) == page.blank()
+    for n in keys { wide.put(edit pager, wide_key(n), [n]) }
+    expect pager.page_count() == page_count
+  })
+}
+
+test "a tree that grows and shrinks by turns agrees with a map" {
+  var rng = random.new(3), model = Map<Int, Int>()
+  with_pager((edit pager) => {
+    for put_percent in [90, 15, 70, 5] {
+      for step in 0..900 {
+        n = rng.below(400) - 200
+        if rng.below(100) < put_percent {
+          wide.put(edit pager, wide_key(n), [step])
+          model[n] = step
+        } else {
+          wide.remove(edit pager, wide_key(n))
+          model.swap_remove(n)
+        }
+      }
+
+      expect_same(edit pager, model)
+    }
+  })
+}
