@@ -1,0 +1,81 @@
+// The graph as it's stored: each topic's neighbors, its standing, and its place in the order.
+//
+// The *order* lists the topics by core number, and within one number in a sequence in which they
+// could be peeled off. Two facts about each topic then show that all the numbers are right:
+// - `support >= core`, so the topics with a number of k or more are a group with k links each.
+// - `later <= core`, so in any group, the earliest member has no more links than its number.
+import ./btree { Tree }
+import ./pager { Pager }
+
+pub type Topic = Int where it >= 0
+
+// A topic without links has the defaults, and isn't stored.
+pub data Standing {
+  core: Size = 0,
+  label: Int = 0,     // its position among the topics that have the same core number
+  later: Size = 0,    // how many neighbors come later in the order
+  support: Size = 0,  // how many neighbors have at least its core number
+}
+
+const links = Tree<2, 0> { root: 1 }            // [topic, neighbor], with a row for each direction
+const standings = Tree<1, 4> { root: 2 }        // [topic] to [core, label, later, support]
+pub const order_index = Tree<2, 1> { root: 3 }  // [core, label] to [topic]
+
+// Returns false if there's a database there already.
+pub fn create(folder: Path) -> Bool { pager.create(folder, blank_pages: 3) }
+
+// A topic's place in the order. Labels only tie among the topics without links.
+pub fn rank(topic: Topic, standing: Standing) -> (Int, Int, Int) {
+  (standing.core, standing.label, topic)
+}
+
+pub fn has_link(edit pager: Pager, a: Topic, b: Topic) -> Bool {
+  links.get(edit pager, [a, b]) is not none
+}
+
+pub fn put_link(edit pager: Pager, a: Topic, b: Topic) {
+  links.put(edit pager, [a, b], [])
+  links.put(edit pager, [b, a], [])
+}
+
+pub fn delete_link(edit pager: Pager, a: Topic, b: Topic) {
+  links.remove(edit pager, [a, b])
+  links.remove(edit pager, [b, a])
+}
+
+// The neighbors are in increasing order.
+pub fn neighbors(edit pager: Pager, topic: Topic) -> List<Topic> {
+  var found = List<Topic>()
+  links.scan(edit pager, [topic, 0], (key, _) => {
+    if key[0] == topic { found.push(key[1]) }
+    key[0] == topic
+  })
+
+  found
+}
+
+pub fn standing(edit pager: Pager, topic: Topic) -> Standing {
+  standing_of(standings.get(edit pager, [topic]) else return Standing {})
+}
+
+pub fn put_standing(edit pager: Pager, topic: Topic, standing: Standing) {
+  standings.put(
+    edit pager,
+    [topic],
+    [standing.core, standing.label, standing.later, standing.support],
+  )
+}
+
+pub fn delete_standing(edit pager: Pager, topic: Topic) { standings.remove(edit pager, [topic]) }
+
+// Visits every topic that has links, in increasing order.
+pub fn each_standing(edit pager: Pager, visit: fn(Topic, Standing)) {
+  standings.scan(edit pager, [0], (key, value) => {
+    visit(key[0], standing_of(value))
+    true
+  })
+}
+
+fn standing_of(words: [Int; 4]) -> Standing {
+  Standing { core: words[0], label: words[1], later: words[2], support: words[3] }
+}
