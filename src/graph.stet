@@ -17,6 +17,13 @@ pub data Standing {
   support: Size = 0,  // how many neighbors have at least its core number
 }
 
+// What the search after one edit did.
+pub data Revision {
+  level: Size,            // the lower core number of the link's two ends, before the edit
+  expanded: List<Topic>,  // the topics whose neighbor lists it read
+  changed: List<Topic>,   // those whose number went up or down from `level`
+}
+
 const links = Tree<2, 0> { root: 1 }            // [topic, neighbor], with a row for each direction
 const standings = Tree<1, 4> { root: 2 }        // [topic] to [core, label, later, support]
 pub const order_index = Tree<2, 1> { root: 3 }  // [core, label] to [topic]

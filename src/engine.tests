@@ -1,0 +1,80 @@
+import random
+import system { FakeDisk }
+import ./fixtures { with_graph }
+import ./model { Model }
+import ./order
+
+with Fs, Disk, FileInfo, FileControl = FakeDisk.new()
+
+// Makes one edit in both the engine and the model, and checks the spec's three rules.
+fn check_edit(edit pager: Pager, edit model: Model, a: Topic, b: Topic) {
+  before = model.cores()
+  was_linked = model.has(a, b)
+  model.set(a, b, true)
+  after = model.cores()
+
+  outcome = add(edit pager, Link { a, b })
+  expect (outcome is none) == was_linked
+  expect_stored(edit pager, model, after)
+  revision = outcome else return
+
+  level = min(before[a], before[b])
+  expect revision.level == level
+  expect revision.expanded.all(topic => before[topic] == level)
+  expect Set.of(revision.expanded).size == revision.expanded.size
+  for topic, core in after {
+    expect core == before[topic] + revision.changed.count(other => other == topic)
+  }
+}
+
+// Expects the model's links and numbers, and all the bookkeeping that later edits rely on.
+fn expect_stored(edit pager: Pager, model: Model, cores: [Int]) {
+  standings = List.filled_by(cores.size, topic => graph.standing(edit pager, topic))
+  ranks = List.filled_by(cores.size, topic => graph.rank(topic, standings[topic]))
+  for topic, standing in standings {
+    others = model.neighbors[topic]
+    expect standing.core == cores[topic]
+    expect graph.neighbors(edit pager, topic).map(other => Int(other)) == others.sorted()
+    expect standing.support == others.count(other => cores[other] >= standing.core)
+    expect standing.later == others.count(other => ranks[other] > ranks[topic])
+    expect standing.later <= standing.core
+  }
+
+  var indexed = List<(Int, Int, Int)>()
+  order.each_from(edit pager, 0, (topic, core) => indexed.push((core, ranks[topic].1, topic)))
+  expect indexed == ranks.filter(rank => rank.0 > 0).sorted()
+}
+
+// Returns two different topics.
+fn any_pair(edit rng: random.Rng, topic_count: Int) -> (Topic, Topic) {
+  a = rng.below(topic_count)
+  (a, (a + 1 + rng.below(topic_count - 1)) % topic_count)
+}
+
+test "closing a ring promotes all of it" {
+  with_graph((edit pager) => {
+    for a in 0..49 { _ = add(edit pager, Link { a, b: a + 1 }) }
+    expect add(edit pager, Link { a: 49, b: 0 }) is some(revision)
+      and revision.level == 1
+      and revision.changed.size == 50
+  })
+}
+
+test "a new neighbor of a hub doesn't search the hub" {
+  with_graph((edit pager) => {
+    for b in 1..100 { _ = add(edit pager, Link { a: 0, b }) }
+    expect add(edit pager, Link { a: 0, b: 100 })
+      == Revision { level: 0, expanded: [100], changed: [100] }
+  })
+}
+
+test "random edits agree with the model" {
+  (topic_count, edits) = each((4, 40), (9, 120), (20, 200), (50, 250))
+  var rng = random.new(each(1..=3)), model = Model.new(topic_count)
+  with_graph((edit pager) => {
+    for _ in 0..edits {
+      (a, b) = any_pair(edit rng, topic_count)
+      check_edit(edit pager, edit model, a, b)
+    }
+  })
+}
