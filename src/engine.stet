@@ -1,4 +1,5 @@
 // Edits of the graph, which keep every core number right.
+import ./demotion
 import ./graph { Revision, Standing, Topic }
 import ./pager { Pager }
 import ./promotion
@@ -11,6 +12,14 @@ pub fn add(edit pager: Pager, link: Link) -> Revision? {
   graph.put_link(edit pager, link.a, link.b)
   (earlier, _) = recount(edit pager, link, 1)
   promotion.revise(edit pager, earlier.topic, earlier.standing)
+}
+
+// Returns none if there's no such link.
+pub fn remove(edit pager: Pager, link: Link) -> Revision? {
+  if not graph.has_link(edit pager, link.a, link.b) { return none }
+  graph.delete_link(edit pager, link.a, link.b)
+  (earlier, _) = recount(edit pager, link, -1)
+  demotion.revise(edit pager, earlier.standing.core, [link.a, link.b])
 }
 
 data End { topic: Topic, standing: Standing }

@@ -7,14 +7,15 @@ import ./order
 with Fs, Disk, FileInfo, FileControl = FakeDisk.new()
 
 // Makes one edit in both the engine and the model, and checks the spec's three rules.
-fn check_edit(edit pager: Pager, edit model: Model, a: Topic, b: Topic) {
+fn check_edit(edit pager: Pager, edit model: Model, a: Topic, b: Topic, is_added: Bool) {
   before = model.cores()
   was_linked = model.has(a, b)
-  model.set(a, b, true)
+  model.set(a, b, is_added)
   after = model.cores()
 
-  outcome = add(edit pager, Link { a, b })
-  expect (outcome is none) == was_linked
+  link = Link { a, b }
+  outcome = if is_added { add(edit pager, link) } else { remove(edit pager, link) }
+  expect (outcome is none) == (was_linked == is_added)
   expect_stored(edit pager, model, after)
   revision = outcome else return
 
@@ -22,8 +23,9 @@ fn check_edit(edit pager: Pager, edit model: Model, a: Topic, b: Topic) {
   expect revision.level == level
   expect revision.expanded.all(topic => before[topic] == level)
   expect Set.of(revision.expanded).size == revision.expanded.size
+  step = if is_added { 1 } else { -1 }
   for topic, core in after {
-    expect core == before[topic] + revision.changed.count(other => other == topic)
+    expect core == before[topic] + step * revision.changed.count(other => other == topic)
   }
 }
 
@@ -51,12 +53,15 @@ fn any_pair(edit rng: random.Rng, topic_count: Int) -> (Topic, Topic) {
   (a, (a + 1 + rng.below(topic_count - 1)) % topic_count)
 }
 
-test "closing a ring promotes all of it" {
+test "closing a ring promotes all of it, and opening it demotes all of it" {
   with_graph((edit pager) => {
     for a in 0..49 { _ = add(edit pager, Link { a, b: a + 1 }) }
     expect add(edit pager, Link { a: 49, b: 0 }) is some(revision)
       and revision.level == 1
       and revision.changed.size == 50
+    expect remove(edit pager, Link { a: 7, b: 8 }) is some(undone)
+      and undone.level == 2
+      and undone.changed.size == 50
   })
 }
 
@@ -74,7 +79,34 @@ test "random edits agree with the model" {
   with_graph((edit pager) => {
     for _ in 0..edits {
       (a, b) = any_pair(edit rng, topic_count)
-      check_edit(edit pager, edit model, a, b)
+      check_edit(edit pager, edit model, a, b, true)
+    }
+
+    // Then links come and go, and at last they all go.
+    for _ in 0..edits {
+      (a, b) = any_pair(edit rng, topic_count)
+      if rng.below(2) == 0 {
+        check_edit(edit pager, edit model, a, b, true)
+      } else {
+        check_edit(edit pager, edit model, a, rng.choice(model.neighbors[a]) else b, false)
+      }
+    }
+
+    for a in 0..topic_count {
+      for b in copy model.neighbors[a] { check_edit(edit pager, edit model, b, a, false) }
+    }
+
+    graph.each_standing(edit pager, (_, _) => panic("a topic without links is still stored"))
+  })
+}
+
+type FewTopics = Int where 0 <= it < 7
+
+test "generated edits agree with the model" (edits: List<(FewTopics, FewTopics, Bool)>) {
+  var model = Model.new(7)
+  with_graph((edit pager) => {
+    for (a, b, is_added) in edits {
+      if a != b { check_edit(edit pager, edit model, a, b, is_added) }
     }
   })
 }
