@@ -1,9 +1,10 @@
 // What each command does. They return their output, which is printed once the database is unlocked,
 // so that a slow reader of it holds nobody up.
+import ./edits { Edit }
 import ./engine { Link }
 import ./graph { Revision, Topic }
 import ./order
-import ./pager { Database }
+import ./pager { Database, Pager }
 
 pub fn init(folder: Path) -> Text {
   if graph.create(folder) { "created\n" } else { "there's a database there already\n" }
@@ -30,6 +31,50 @@ fn describe(revision: Revision, new_core: Int, explains: Bool) -> Text {
 
   for topic in revision.changed.sorted() { output.add("{topic}: {revision.level} -> {new_core}\n") }
   output
+}
+
+data Totals {
+  added: Int = 0,
+  removed: Int = 0,
+  unchanged: Int = 0,
+  promotions: Int = 0,
+  demotions: Int = 0,
+  searched: Int = 0,
+}
+
+// Makes the edits one after another, each with its own search, and commits them all together.
+pub fn apply(database: Database, batch: [Edit]) -> Text {
+  var totals = Totals {}
+  pager.change(database, (edit pages) => {
+    for step in batch { apply_one(edit pages, step, edit totals) }
+  })
+
+  "{totals.added} added, {totals.removed} removed, {totals.unchanged} unchanged\n"
+    + "{totals.promotions} promoted, {totals.demotions} demoted, {totals.searched} searched\n"
+}
+
+fn apply_one(edit pages: Pager, step: Edit, edit totals: Totals) {
+  outcome = match step {
+    :add(link) => engine.add(edit pages, link)
+    :remove(link) => engine.remove(edit pages, link)
+  }
+
+  revision = outcome else {
+    totals.unchanged += 1
+    return
+  }
+
+  totals.searched += revision.expanded.size
+  match step {
+    :add(_) => {
+      totals.added += 1
+      totals.promotions += revision.changed.size
+    }
+    :remove(_) => {
+      totals.removed += 1
+      totals.demotions += revision.changed.size
+    }
+  }
 }
 
 pub fn core(database: Database, topics: [Topic]) -> Text {

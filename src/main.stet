@@ -3,7 +3,7 @@ import cli
 import io
 import system
 import ./commands
-import ./engine { Link }
+import ./edits { Edit, Problem, link }
 import ./graph { Topic }
 import ./page { Damaged }
 import ./pager { CachePages, Database, NoDatabase }
@@ -15,12 +15,13 @@ data Options {
 }
 
 type Command =
-  | init(db: cli.File)                                     // make an empty database
-  | add(db: cli.File, a: Topic, b: Topic, EditOptions)     // link two topics
+  | init(db: cli.File)  // make an empty database
+  | add(db: cli.File, a: Topic, b: Topic, EditOptions)  // link two topics
   | remove(db: cli.File, a: Topic, b: Topic, EditOptions)  // unlink two topics
-  | core(db: cli.File, topics: Topics)                     // print these topics' core numbers
-  | neighbors(db: cli.File, topic: Topic)                  // print a topic's neighbors
-  | top(db: cli.File, TopOptions)                          // print the most tightly knit topics
+  | apply(db: cli.File, file: cli.File?)  // make all the edits in FILE or standard input, or none
+  | core(db: cli.File, topics: Topics)  // print these topics' core numbers
+  | neighbors(db: cli.File, topic: Topic)  // print a topic's neighbors
+  | top(db: cli.File, TopOptions)  // print the most tightly knit topics
 
 type Topics = List<Topic> where it.size > 0
 type CoreNumber = Int where it >= 1
@@ -42,11 +43,19 @@ const exit_bad_request = 2
 const exit_damaged = 3
 const exit_output_lost = 4
 
-data SelfLink {}
+data BadLine { number: Int, problem: Problem }
 
-fn link(a: Topic, b: Topic) -> Link {
-  if a == b { fail SelfLink {} }
-  Link { a, b }
+// All of the input is read before the database is locked, so it can be piped from another command
+// on the same database.
+fn read_edits(file: cli.File?) -> List<Edit> {
+  var batch = List<Edit>(), number = 0
+  io.reader_or_stdin(file?.path()).each_line(line => {
+    number += 1
+    parsed = edits.parse(line) catch problem { fail BadLine { number, problem } }
+    if parsed is some(step) { batch.push(step) }
+  })
+
+  batch
 }
 
 fn Options.database(self, db: cli.File) -> Database {
@@ -58,6 +67,7 @@ fn run(options: Options) -> Text {
     :init(db) => commands.init(db.path())
     :add(db, a, b, flags) => commands.add(options.database(db), link(a, b), flags.explain)
     :remove(db, a, b, flags) => commands.remove(options.database(db), link(a, b), flags.explain)
+    :apply(db, file) => commands.apply(options.database(db), read_edits(file))
     :core(db, topics) => commands.core(options.database(db), topics)
     :neighbors(db, topic) => commands.neighbors(options.database(db), topic)
     :top(db, flags) => commands.top(options.database(db), flags.min)
@@ -73,7 +83,8 @@ fn main() -> u8 {
   output = run(options) catch e {
     return match e {
       io.Error(error) => report(exit_failed, "{error}")
-      SelfLink(_) => report(exit_bad_request, "a topic can't be linked to itself")
+      Problem(problem) => report(exit_bad_request, problem.message)
+      BadLine(line) => report(exit_bad_request, "line {line.number}: {line.problem.message}")
       NoDatabase(_) => report(exit_bad_request, "there's no database there; `knit init` makes one")
       Damaged(damage) => report(exit_damaged, "the database is damaged: {damage.what}")
     }

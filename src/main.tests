@@ -1,5 +1,5 @@
 // These tests run the real main on a simulated machine.
-import server/scenarios { CommandResult, run_command, start_command }
+import server/scenarios { CommandResult, run_command, start_command, write_file }
 
 fn prints(arguments: Str, stdout: Str) { expect run_command(arguments) == CommandResult { stdout } }
 
@@ -68,5 +68,42 @@ test "a reader that goes away is reported" with scenarios {
     process = start_command("top db")
     process.close_output()
     expect process.wait_for_exit(1m) == 4
+  })
+}
+
+test "a batch is applied in order, from a file or standard input" with scenarios {
+  with_path(() => {
+    batch = "# A triangle\nadd 1 3\r\n\nadd 3 1\nadd 4 5\nremove 4 5\nremove 3 4"
+    write_file("edits", batch)
+    outcome = if each(true, false) {
+      run_command("apply db edits")
+    } else {
+      run_command("apply db", input: batch)
+    }
+
+    stdout = "2 added, 2 removed, 1 unchanged\n4 promoted, 2 demoted, 6 searched\n"
+    expect outcome == CommandResult { stdout }
+    prints("top db --min 1", "1 2\n2 2\n3 2\n")
+  })
+}
+
+test "a batch with a bad line changes nothing" with scenarios {
+  with_path(() => {
+    write_file("edits", "add 1 3\n\nadd 1\n")
+    refuses("apply db edits", 2, "line 3: expected `add A B` or `remove A B`")
+    refuses("apply db missing", 1, "\"missing\": no such file or folder")
+    prints("top db", "1 1\n2 1\n3 1\n4 1\n")
+  })
+}
+
+test "a batch that waits for its input holds nobody up" with scenarios {
+  with_path(() => {
+    process = start_command("apply db")
+    process.type_text("add 1 3\n")
+    expect process.wait_for_exit(1s) is none
+    prints("add db 4 5", "linked 4 and 5\n5: 0 -> 1\n")
+    process.close_input()
+    expect process.wait_for_exit(1m) == 0
+    prints("top db", "1 2\n2 2\n3 2\n")
   })
 }
