@@ -1,6 +1,4 @@
 // The lines of a file of edits, such as "add 1 2" and "remove 1 2".
-must not panic
-
 import ./engine { Link }
 import ./graph { Topic }
 
@@ -22,6 +20,8 @@ pub fn link(a: Topic, b: Topic) -> Link {
 
 // Returns none for a blank line, or a comment that starts with #.
 pub fn parse(line: [u8]) -> Edit? {
+  claim never panics
+
   var words = line.words()
   verb = try words.next()
   if verb.starts_with("#") { return none }
