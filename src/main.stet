@@ -42,6 +42,7 @@ const exit_failed = 1
 const exit_bad_request = 2
 const exit_damaged = 3
 const exit_output_lost = 4
+const exit_pipe_closed = 141  // as if by SIGPIPE, which is usual after `| head`
 
 data BadLine { number: Int, problem: Problem }
 
@@ -91,6 +92,7 @@ fn main() -> u8 {
   }
 
   io.write_stdout(output) catch e {
+    if e.reason is :closed { return exit_pipe_closed }
     return report(exit_output_lost, "the command was carried out, but its output was lost: {e}")
   }
 

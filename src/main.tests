@@ -63,11 +63,11 @@ test "bad requests are refused" with scenarios {
   })
 }
 
-test "a reader that goes away is reported" with scenarios {
+test "a reader that goes away ends the command quietly" with scenarios {
   with_path(() => {
     process = start_command("top db")
     process.close_output()
-    expect process.wait_for_exit(1m) == 4
+    expect process.wait_for_exit(1m) == 141 and process.stderr().is_empty()
   })
 }
 

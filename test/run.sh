@@ -28,5 +28,13 @@ printf '1 2\n2 2\n3 2\n' | diff - out
 expect_exit 2 "$PROGRAM" top missing
 expect_text err 'no database'
 
+# An edit stands even if its output can't be written.
+if [ -w /dev/full ]; then
+  expect_exit 4 sh -c '"$PROGRAM" add db 3 4 > /dev/full'
+  expect_text err 'output was lost'
+  expect_exit 0 "$PROGRAM" core db 4
+  expect_text out '4 1'
+fi
+
 expect_exit 0 "$PROGRAM" --help
 expect_text out usage
