@@ -5,6 +5,7 @@ import ./engine { Link }
 import ./graph { Revision, Topic }
 import ./order
 import ./pager { Database, Pager }
+import ./verify
 
 pub fn init(folder: Path) -> Text {
   if graph.create(folder) { "created\n" } else { "there's a database there already\n" }
@@ -110,4 +111,10 @@ pub fn top(database: Database, lowest: Int?) -> Text {
   var output = ""
   for (topic, core) in found { output.add("{topic} {core}\n") }
   output
+}
+
+pub fn check(database: Database) -> Text {
+  found = pager.read(database, (edit pages) => verify.check(edit pages))
+  "ok: {found.topics.with_noun("topic", "topics")}, {found.links.with_noun("link", "links")}, "
+    + "highest number {found.highest_core}, {found.pages} pages\n"
 }

@@ -24,7 +24,7 @@ pub data Revision {
   changed: List<Topic>,   // those whose number went up or down from `level`
 }
 
-const links = Tree<2, 0> { root: 1 }            // [topic, neighbor], with a row for each direction
+pub const links = Tree<2, 0> { root: 1 }        // [topic, neighbor], with a row for each direction
 const standings = Tree<1, 4> { root: 2 }        // [topic] to [core, label, later, support]
 pub const order_index = Tree<2, 1> { root: 3 }  // [core, label] to [topic]
 
@@ -59,6 +59,14 @@ pub fn neighbors(edit pager: Pager, topic: Topic) -> List<Topic> {
   })
 
   found
+}
+
+// Visits each link once from each end, in increasing order.
+pub fn each_link<E>(edit pager: Pager, visit: fn(Topic, Topic) fails E) {
+  links.scan(edit pager, [0, 0], (key, _) => {
+    visit(key[0], key[1])
+    true
+  })
 }
 
 pub fn standing(edit pager: Pager, topic: Topic) -> Standing {

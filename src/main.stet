@@ -22,6 +22,7 @@ type Command =
   | core(db: cli.File, topics: Topics)  // print these topics' core numbers
   | neighbors(db: cli.File, topic: Topic)  // print a topic's neighbors
   | top(db: cli.File, TopOptions)  // print the most tightly knit topics
+  | verify(db: cli.File)  // check everything against a full recalculation
 
 type Topics = List<Topic> where it.size > 0
 type CoreNumber = Int where it >= 1
@@ -72,6 +73,7 @@ fn run(options: Options) -> Text {
     :core(db, topics) => commands.core(options.database(db), topics)
     :neighbors(db, topic) => commands.neighbors(options.database(db), topic)
     :top(db, flags) => commands.top(options.database(db), flags.min)
+    :verify(db) => commands.check(options.database(db))
   }
 }
 

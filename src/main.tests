@@ -1,5 +1,5 @@
 // These tests run the real main on a simulated machine.
-import server/scenarios { CommandResult, run_command, start_command, write_file }
+import server/scenarios { CommandResult, read_file_bytes, run_command, start_command, write_file }
 
 fn prints(arguments: Str, stdout: Str) { expect run_command(arguments) == CommandResult { stdout } }
 
@@ -105,5 +105,22 @@ test "a batch that waits for its input holds nobody up" with scenarios {
     process.close_input()
     expect process.wait_for_exit(1m) == 0
     prints("top db", "1 2\n2 2\n3 2\n")
+  })
+}
+
+test "verify passes a sound database, and names a damaged page" with scenarios {
+  with_path(() => {
+    prints("verify db", "ok: 4 topics, 3 links, highest number 1, 4 pages\n")
+    number = each(0..4)
+    var bytes = read_file_bytes("db/pages") else panic("init made the page file")
+    bytes[number * 4096 + 40] ^= 1
+    write_file("db/pages", bytes)
+
+    // This edit needs every page, and mustn't touch a file that it finds damaged.
+    for arguments in ["verify db", "add db 1 3"] {
+      refuses(arguments, 3, "the database is damaged: page {number} is unreadable")
+    }
+
+    expect read_file_bytes("db/pages") == bytes
   })
 }
