@@ -1,5 +1,9 @@
 // These tests run the real main on a simulated machine.
-import server/scenarios { CommandResult, read_file_bytes, run_command, start_command, write_file }
+import tasks
+import server/scenarios {
+  CommandResult, check_all_or_nothing, check_concurrent, read_file_bytes, run_command,
+  start_command, write_file,
+}
 
 fn prints(arguments: Str, stdout: Str) { expect run_command(arguments) == CommandResult { stdout } }
 
@@ -122,5 +126,65 @@ test "verify passes a sound database, and names a damaged page" with scenarios {
     }
 
     expect read_file_bytes("db/pages") == bytes
+  })
+}
+
+const state: List<Text> = ["top db --min 1", "neighbors db 1", "verify db"]
+
+// These try a kill, a power loss and a failing disk at each file operation, and in the recovery.
+// A draft that a crash leaves behind is no part of the state.
+fn check_crashes(arguments: Str, input: Str = "") {
+  check_all_or_nothing(arguments, input, reads: state, ignored_files: ["db/redo.draft"])
+}
+
+test "whatever fails, a link is saved with all its promotions or not at all" with scenarios {
+  with_path(() => check_crashes("add db 1 4"))
+}
+
+test "whatever fails, a link is removed with all its demotions or not at all" with scenarios {
+  with_path(() => {
+    expect run_command("add db 1 4").exit_code == 0
+    check_crashes("remove db 1 2")
+  })
+}
+
+test "whatever fails, a batch that outgrows the cache and the file is all or nothing"
+    with scenarios {
+  // A leaf holds 101 standings, so the batch splits the root of their tree.
+  star = List.filled_by(97, i => "add 1 {i + 10}\n").join("")
+  with_path(() => {
+    expect run_command("apply db", input: star).exit_code == 0
+    check_crashes("--cache-pages 3 apply db", "add 4 5\nadd 5 1\n")
+  })
+}
+
+test "whatever fails, init makes a whole database or none" with scenarios {
+  scenarios.run(main, autostart: false, () => check_crashes("init db"))
+}
+
+table Concurrent | arguments: Str {
+  init           | "init db"
+  add            | "add db 1 4"
+  remove         | "remove db 2 3"
+  apply          | "apply db edits"
+  top            | "top db --min 1"
+}
+
+test "two commands at once act as if one ran after the other" (
+  first: Concurrent,
+  second: Concurrent,
+) with scenarios {
+  with_path(() => {
+    write_file("edits", "add 1 3\nremove 3 4\n")
+    check_concurrent(first.arguments, second.arguments, reads: state)
+  })
+}
+
+test "three writers at once lose nothing" with scenarios {
+  with_path(() => {
+    commands = ["add db 1 3", "add db 1 4", "add db 2 4"]
+    outcomes = simulate(only: [], () => tasks.map_index(3, i => run_command(commands[i])))
+    expect outcomes.all(outcome => outcome.exit_code == 0)
+    prints("top db", "1 3\n2 3\n3 3\n4 3\n")
   })
 }

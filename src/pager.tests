@@ -1,4 +1,4 @@
-import system { FakeDisk }
+import system { FakeDisk, FakeLog }
 
 with Fs, Disk, FileInfo, FileControl = FakeDisk.new()
 
@@ -85,4 +85,24 @@ test "a folder without a database isn't taken for an empty one" {
   database = Database { folder: "db", cache_pages: 1 }
   expect stamps(database) fails NoDatabase {}
   expect change(database, (edit _) => {}) fails NoDatabase {}
+}
+
+test "a change that only fits in the log is saved, and reaches the file once there's room"
+    with Log = FakeLog {} {
+  database = new_database(100)
+  Fs.free_bytes = 7 * page_bytes  // The log has a header and six pages.
+  change(database, (edit pager) => grow_and_stamp(edit pager, 1))
+  expect Log.lines.size == 1 and io.list_names("db") == ["pages", "redo"]
+  Disk.restart(0)
+  expect stamps(database) == [1, 1, 1, 1, 1]
+
+  Fs.free_bytes = 100 * page_bytes
+  change(database, (edit _) => {})
+  expect stamps(database) == [1, 1, 1, 1, 1] and io.list_names("db") == ["pages"]
+}
+
+test "a log isn't replayed over a new page file" {
+  io.make_folders("db")
+  redo_log.start_draft("db", 4).commit("db")
+  expect create("db", 3) fails Damaged { what: "there's a redo log, but no page file" }
 }
