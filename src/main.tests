@@ -168,6 +168,7 @@ table Concurrent | arguments: Str {
   remove         | "remove db 2 3"
   apply          | "apply db edits"
   top            | "top db --min 1"
+  verify         | "verify db"
 }
 
 test "two commands at once act as if one ran after the other" (
