@@ -8,6 +8,13 @@ import ./pager { Pager }
 
 // `ends` are the removed link's. Their stored standings no longer count it.
 pub fn revise(edit pager: Pager, level: Size, ends: [Topic]) -> Revision {
+  // It reads a topic's neighbors only if it found this number stored there.
+  claim before graph.neighbors(_, expanded) {
+    any graph.standing(_, topic) returned found { topic == expanded and found.core == level }
+  }
+
+  claim before order.move(_, _, core, _) { core == level - 1 }
+
   var falling = ends.filter(topic => is_short(graph.standing(edit pager, topic), level))
   var done = 0
   while done < falling.size {

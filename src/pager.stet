@@ -105,6 +105,8 @@ pub fn change<T: Owned, E>(database: Database, work: fn(edit Pager) -> T fails E
 
 // Finishes a transaction that was committed, and forgets one that wasn't.
 fn recover(folder: Path, file: io.File) {
+  claim before RedoLog.replay(_, _, _) { io.sync returned _ }
+
   redo_log.discard_draft(folder)
   log = redo_log.open_committed(folder) else return
   io.sync(folder)  // The writer may have been killed between its rename and its sync.
@@ -112,6 +114,9 @@ fn recover(folder: Path, file: io.File) {
 }
 
 fn Pager.work_and_commit<T: Owned, E>(edit self, work: fn(edit Pager) -> T fails E) -> T {
+  // If any page went to the log, this only returns once the log is committed.
+  claim if succeeds and @log is not none { RedoLog.commit returned _ } except [work]
+
   answer = work(edit self)
 
   // In this order, neighboring pages can be replayed in one write.

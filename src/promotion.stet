@@ -28,11 +28,27 @@ type Search {
   delayed: List<(Topic, List<Topic>)> = [],  // a topic, and the candidates peeled right after it
 }
 
+// The topic's standing was read from the pages, and had this number.
+spec fn was_found_at(topic: Topic, level: Int) -> Bool {
+  any graph.standing(_, asked) returned found { asked == topic and found.core == level }
+}
+
 // `root` is the new link's earlier end. Its stored standing already counts the link.
 pub fn revise(edit pager: Pager, root: Topic, standing: Standing) -> Revision {
+  claim if succeeds { result.level == standing.core }
+
+  // It reads the neighbors of the root, and of topics that it found to have the root's number.
+  claim before graph.neighbors(_, topic) { topic == root or was_found_at(topic, standing.core) }
+
+  // A number stays as it is, or goes up to the next.
+  claim before order.move(_, _, core, _) { core == standing.core or core == standing.core + 1 }
+
   var search = Search { level: standing.core }
   if standing.later > standing.core { search.reach(root, standing) }
   while search.queue.pop((a, b) => a < b) is some((_, topic)) {
+    invariant search.level == standing.core
+    invariant every seen, _ in search.visits { seen == root or was_found_at(seen, standing.core) }
+
     if search.visits[topic].left > search.level {
       search.expand(edit pager, topic)
     } else {
@@ -55,10 +71,15 @@ fn Search.reach(edit self, topic: Topic, standing: Standing) {
 
 // Makes a topic a candidate. Its later neighbors will now find it still there in their turns.
 fn Search.expand(edit self, edit pager: Pager, topic: Topic) {
+  claim @level == old @level
+  claim every seen, _ in @visits { (old @visits).has(seen) or was_found_at(seen, @level) }
+
   @expanded.push(topic)
   rank = graph.rank(topic, @visits[topic].standing)
   var ahead = List<Topic>(), above = List<Topic>()
   for neighbor in graph.neighbors(edit pager, topic) {
+    invariant every seen, _ in @visits { (old @visits).has(seen) or was_found_at(seen, @level) }
+
     standing = graph.standing(edit pager, neighbor)
     if standing.core == @level + 1 {
       above.push(neighbor)
@@ -77,6 +98,8 @@ fn Search.expand(edit self, edit pager: Pager, topic: Topic) {
 
 // Peels a topic in its turn, and then each candidate that this leaves with too few neighbors.
 fn Search.peel(edit self, first: Topic) {
+  claim every seen, _ in @visits { (old @visits).has(seen) }
+
   var peeling: List<Topic> = [first], done = 0
   while done < peeling.size {
     topic = peeling[done]

@@ -47,6 +47,12 @@ pub fn RedoLog.get(self, number: Int) -> Body? {
 
 // Once this returns, the transaction survives a power cut.
 pub fn RedoLog.commit(self, folder: Path) {
+  // The draft gets its name only after all its writes are synced, and then that name is synced.
+  claim before io.File.write_at(_, _, _) { io.File.sync never called }
+  claim before io.rename(_, _, _) { io.File.sync returned _ }
+  claim before io.sync(_) { io.rename returned _ }
+  claim if succeeds { io.sync returned _ }
+
   var header = page.blank()
   header[slot_count_word] = @slots.size
   header[kept_pages_word] = @kept_pages
@@ -74,6 +80,10 @@ pub fn open_committed(folder: Path) -> RedoLog? {
 // Copies a committed log into the page file, and then removes it. If this is interrupted, it can
 // be done again from the start.
 pub fn RedoLog.replay(self, folder: Path, pages: io.File) {
+  // The log is removed only after all the writes are synced.
+  claim before io.File.write_at(_, _, _) { io.File.sync never called }
+  claim before io.remove(_, _) { io.File.sync(pages) returned _ }
+
   // The log has every page past this length. If an earlier replay failed to sync those, writing
   // them again only saves them once they've been cut off.
   pages.resize(@kept_pages * page_bytes)
