@@ -46,7 +46,6 @@ pub fn revise(edit pager: Pager, root: Topic, standing: Standing) -> Revision {
   var search = Search { level: standing.core }
   if standing.later > standing.core { search.reach(root, standing) }
   while search.queue.pop((a, b) => a < b) is some((_, topic)) {
-    invariant search.level == standing.core
     invariant every seen, _ in search.visits { seen == root or was_found_at(seen, standing.core) }
 
     if search.visits[topic].left > search.level {

@@ -35,6 +35,8 @@ pub fn core_numbers(graph: [List<Size>]) -> List<Size> {
 
   var cores = graph.map(others => Size(others.size))
   for (topic, core) in peel(graph) {
+    // Every member of a group has k neighbors whose bound is still k or more. So a topic with at
+    // most `core` neighbors above `core` is in no group with a larger k.
     invariant are_high_enough(graph, cores)
 
     if graph[topic].count(other => cores[other] > core) > core { panic("peeled too soon") }
