@@ -115,6 +115,6 @@ pub fn top(database: Database, lowest: Int?) -> Text {
 
 pub fn check(database: Database) -> Text {
   found = pager.read(database, (edit pages) => verify.check(edit pages))
-  "ok: {found.topics.with_noun("topic", "topics")}, {found.links.with_noun("link", "links")}, "
-    + "highest number {found.highest_core}, {found.pages} pages\n"
+  links = if found.links == 1 { "1 link" } else { "{found.links} links" }
+  "ok: {found.topics} topics, {links}, highest number {found.highest_core}, {found.pages} pages\n"
 }
