@@ -15,3 +15,13 @@ SPEC.md leaves these open. Each says what the program does meanwhile.
 5. An edit that was reported as done is never lost.
 6. Commands that run at the same time act as if one ran after the other.
 7. A damaged page is reported, and never used for an answer.
+
+## Other rules
+- Adding a link that's there, or removing one that isn't, succeeds and changes nothing. So an edit that failed or was interrupted can simply be run again.
+- An edit that exits with 1, or is killed, may still have been saved whole.
+- If an edit is committed but can't be copied into the page file, as on a full disk, it exits with 0 and a warning. Queries see it, and later edits fail until it can be copied.
+- A writer waits for all other commands on its database, and a reader waits for a writer, with no time limit.
+- Lists are in increasing order of topic. `top` puts higher numbers first, and never lists a topic without links.
+- `apply` counts a topic once for each edit that promotes, demotes or searches it.
+- The page file never shrinks. Pages that removals free are used again.
+- Damage is reported, and not repaired. A backup is a copy of the whole folder, made while no edit is running.
