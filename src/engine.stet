@@ -10,7 +10,7 @@ pub data Link { a: Topic, b: Topic } where a != b
 pub fn add(edit pager: Pager, link: Link) -> Revision? {
   if graph.has_link(edit pager, link.a, link.b) { return none }
   graph.put_link(edit pager, link.a, link.b)
-  (earlier, _) = recount(edit pager, link, 1)
+  earlier = recount(edit pager, link, 1)
   promotion.revise(edit pager, earlier.topic, earlier.standing)
 }
 
@@ -18,14 +18,15 @@ pub fn add(edit pager: Pager, link: Link) -> Revision? {
 pub fn remove(edit pager: Pager, link: Link) -> Revision? {
   if not graph.has_link(edit pager, link.a, link.b) { return none }
   graph.delete_link(edit pager, link.a, link.b)
-  (earlier, _) = recount(edit pager, link, -1)
+  earlier = recount(edit pager, link, -1)
   demotion.revise(edit pager, earlier.standing.core, [link.a, link.b])
 }
 
 data End { topic: Topic, standing: Standing }
 
-// Adds `change` to the counts that the link is part of. Returns its ends, the earlier one first.
-fn recount(edit pager: Pager, link: Link, change: Int) -> (End, End) {
+// Adds `change` to the counts that the link is part of. Returns the end that comes first in the
+// order.
+fn recount(edit pager: Pager, link: Link, change: Int) -> End {
   var earlier = End { topic: link.a, standing: graph.standing(edit pager, link.a) }
   var later = End { topic: link.b, standing: graph.standing(edit pager, link.b) }
   if graph.rank(later.topic, later.standing) < graph.rank(earlier.topic, earlier.standing) {
@@ -40,5 +41,5 @@ fn recount(edit pager: Pager, link: Link, change: Int) -> (End, End) {
     graph.put_standing(edit pager, later.topic, later.standing)
   }
 
-  (earlier, later)
+  earlier
 }
