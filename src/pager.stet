@@ -105,7 +105,7 @@ pub fn change<T: Owned, E>(database: Database, work: fn(edit Pager) -> T fails E
 
 // Finishes a transaction that was committed, and forgets one that wasn't.
 fn recover(folder: Path, file: io.File) {
-  claim before RedoLog.replay(_, _, _) { io.sync returned _ }
+  claim before RedoLog.replay(_, _, _) { io.sync(folder) returned _ }
 
   redo_log.discard_draft(folder)
   log = redo_log.open_committed(folder) else return

@@ -49,9 +49,9 @@ pub fn RedoLog.get(self, number: Int) -> Body? {
 pub fn RedoLog.commit(self, folder: Path) {
   // The draft gets its name only after all its writes are synced, and then that name is synced.
   claim before io.File.write_at(_, _, _) { io.File.sync never called }
-  claim before io.rename(_, _, _) { io.File.sync returned _ }
+  claim before io.rename(_, _, _) { io.File.sync(@file) returned _ }
   claim before io.sync(_) { io.rename returned _ }
-  claim if succeeds { io.sync returned _ }
+  claim if succeeds { io.sync(folder) returned _ }
 
   var header = page.blank()
   header[slot_count_word] = @slots.size
