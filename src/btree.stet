@@ -104,6 +104,55 @@ pub fn Tree.last_before<k, v>(self, edit pager: Pager, key: [Int; k]) -> [Int; k
   @last_under(edit pager, Node { number: @root }, key)
 }
 
+// Returns the numbers of the tree's pages. Fails if a search could miss one of their rows.
+pub fn Tree.checked_pages<k, v>(self, edit pager: Pager) -> List<Int> {
+  @pages_under(edit pager, Node { number: @root }, none, none)
+}
+
+// The node may have the keys from `low` up to `high`.
+fn Tree.pages_under<k, v>(
+  self,
+  edit pager: Pager,
+  node: Node,
+  low: [Int; k]?,
+  high: [Int; k]?,
+) -> List<Int> {
+  body = pager.view(node.number, body => body)
+  (height, count) = (body[height_word], body[count_word])
+  is_root = node.number == @root
+  is_level = if is_root {
+    0 <= height < node.parent_height
+  } else {
+    height == node.parent_height - 1
+  }
+
+  fewest = if is_root and height == 0 { 0 } else { 1 }
+  if not is_level or not fewest <= count <= room / @row_width(height) {
+    fail misplaced(node.number)
+  }
+
+  // A search never reads a branch's first key, but a merge does, unless no key is lower.
+  keys = List.filled_by(count, at => words_at<k>(body, rows_at + at * @row_width(height)))
+  if height > 0 and low is some(lowest) and keys[0] != lowest { fail misplaced(node.number) }
+
+  searched = keys[min(height, 1)..]
+  for at, key in searched {
+    is_inside = (low else key) <= key and (high.map(limit => key < limit) else true)
+    if not is_inside or (at > 0 and key <= searched[at - 1]) { fail misplaced(node.number) }
+  }
+
+  var pages: List<Int> = [node.number]
+  if height == 0 { return pages }
+  for at, key in keys {
+    from = if at == 0 { low } else { some(key) }
+    pages.append(
+      @pages_under(edit pager, @child(body, at), from, @separator(body, at + 1) else high)
+    )
+  }
+
+  pages
+}
+
 fn Tree.last_under<k, v>(self, edit pager: Pager, node: Node, key: [Int; k]) -> [Int; k]? {
   match pager.view(node.number, body => @find(node, body, key)) {
     :leaf(0, _) => none

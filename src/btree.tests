@@ -22,6 +22,9 @@ fn height(edit pager: Pager) -> Int { pager.view(wide.root, body => body[height_
 
 // Compares every way to read the tree with the model, at keys from -200 to 200.
 fn expect_same(edit pager: Pager, model: Map<Int, Int>) {
+  pages = wide.checked_pages(edit pager)
+  expect (pages + pager.own_pages()).sorted() == List.filled_by(pager.page_count(), i => Int(i))
+
   keys = model.keys().sorted()
   for n in -200..=200 {
     expect wide.get(edit pager, wide_key(n)) == model.get(n).map(value => [value])
@@ -64,6 +67,28 @@ test "a branch that leads back to itself is reported" {
   with_pager((edit pager) => {
     set_rows(edit pager.body_to_edit(wide.root), 1, wide_key(0) + [wide.root], 61)
     expect wide.get(edit pager, wide_key(0)) fails Damaged { .. }
+  })
+}
+
+test "a tree that could hide a row from a search is reported" {
+  with_pager((edit pager) => {
+    for n in 0..100 { wide.put(edit pager, wide_key(n), [n]) }
+    pages = wide.checked_pages(edit pager)
+    expect height(edit pager) == 2
+    leaf = pages[3]
+    branch = pages.last_where(number => pager.view(number, body => body[height_word]) == 1) else 0
+    (number, word, value) = each(
+      (leaf, rows_at, -1),           // a key below the leaf's range
+      (leaf, rows_at + 3 * 61, 99),  // a key above it
+      (leaf, rows_at + 61 + 59, 0),  // a key that's repeated
+      (leaf, count_word, 0),
+      (leaf, count_word, 9),
+      (branch, height_word, 0),
+      (branch, rows_at, 0),
+    )
+
+    pager.body_to_edit(number)[word] = value
+    expect wide.checked_pages(edit pager) fails Damaged { what } and what == misplaced(number).what
   })
 }
 

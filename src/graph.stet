@@ -31,6 +31,14 @@ pub const order_index = Tree<2, 1> { root: 3 }  // [core, label] to [topic]
 // Returns false if there's a database there already.
 pub fn create(folder: Path) -> Bool { pager.create(folder, blank_pages: 3) }
 
+// Returns the numbers of the three trees' pages, and fails if a tree is out of shape.
+pub fn checked_pages(edit pager: Pager) -> List<Int> {
+  var pages = links.checked_pages(edit pager)
+  pages.append(standings.checked_pages(edit pager))
+  pages.append(order_index.checked_pages(edit pager))
+  pages
+}
+
 // A topic's place in the order. Labels only tie among the topics without links.
 pub fn rank(topic: Topic, standing: Standing) -> (Int, Int, Int) {
   (standing.core, standing.label, topic)

@@ -170,6 +170,21 @@ pub fn Pager.free(edit self, number: Int) {
   body[1] = next
 }
 
+// Returns the numbers of the pages that aren't lent out: the header, and the free list.
+pub fn Pager.own_pages(edit self) -> List<Int> {
+  var pages = Set.of([header_page]), free = @header(first_free_word)
+  while free != end_of_free_list {
+    if pages.has(free) {
+      fail Damaged { what: "page {free} is on the free list twice" }
+    }
+
+    pages.add(free)
+    free = @next_free(free)
+  }
+
+  pages.keys()
+}
+
 fn Pager.next_free(edit self, number: Int) -> Int {
   (mark, next) = @view(number, body => (body[0], body[1]))
   if mark != free_mark {

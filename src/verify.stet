@@ -9,11 +9,7 @@ pub data Summary { topics: Int, links: Int, highest_core: Int, pages: Int }
 // Fails with the first thing that's wrong.
 pub fn check(edit pager: Pager) -> Summary {
   pages = pager.page_count()
-
-  // This reaches the free pages too.
-  for number in 0..pages {
-    pager.view(number, _ => {})
-  }
+  check_pages(edit pager)
 
   // A topic's position in this map is its number in the recalculation.
   var standings = Map<Topic, Standing>()
@@ -34,6 +30,37 @@ pub fn check(edit pager: Pager) -> Summary {
     links: neighbors.sum(others => others.size) / 2,
     highest_core: cores.max() else 0,
     pages,
+  }
+}
+
+// Reads every page, and checks that each has exactly one use.
+fn check_pages(edit pager: Pager) {
+  var used = pager.own_pages()
+  used.append(graph.checked_pages(edit pager))
+  check_uses(used, pager.page_count())
+}
+
+fn check_uses(used: [Int], page_count: Int) {
+  claim succeeds == (every number: Int {
+    used.count_of(number) == if 0 <= number < page_count { 1 } else { 0 }
+  })
+
+  var seen = Set<Int>()
+  for at, number in used {
+    invariant every other: Int { used[..at].count_of(other) == Int(seen.has(other)) }
+    invariant every other in seen { 0 <= other < page_count }
+
+    if not 0 <= number < page_count { fail Damaged { what: "page {number} is past the last page" } }
+    if seen.has(number) { fail Damaged { what: "page {number} is in use twice" } }
+    seen.add(number)
+  }
+
+  for number in 0..page_count {
+    invariant every other in 0..number { seen.has(other) }
+
+    if not seen.has(number) {
+      fail Damaged { what: "page {number} is neither in use nor free" }
+    }
   }
 }
 

@@ -60,3 +60,28 @@ test "a topic with more later neighbors than its number is found" {
     edit_standing(edit pager, 4, (edit standing) => standing.later = 2)
   })
 }
+
+test "a page that's leaked is found" {
+  expect_found("page 4 is neither in use nor free", (edit pager) => _ = pager.allocate())
+}
+
+test "a free list that loops, or leads into a tree, is found" {
+  expect_found("page 4 is on the free list twice", (edit pager) => {
+    number = pager.allocate()
+    for _ in 0..2 { pager.free(number) }
+  })
+
+  expect_found("page 2 is on the free list, but in use", (edit pager) => {
+    body = pager.view(2, body => body)
+    pager.free(2)
+    pager.body_to_edit(2) = body
+  })
+}
+
+test "a page that's in two trees is found" {
+  expect_found("page 1 is in use twice", (edit pager) => {
+    // The links' root keeps one row, and becomes the only child of the order's root.
+    pager.body_to_edit(graph.links.root)[1] = 1
+    pager.body_to_edit(graph.order_index.root)[..5].copy_from([1, 1, 0, 0, graph.links.root])
+  })
+}
