@@ -14,7 +14,8 @@ SPEC.md leaves these open. Each says what the program does meanwhile.
 4. A link is saved together with all of its promotions or demotions, or none of it is saved, whenever the program or the machine stops.
 5. An edit that was reported as done is never lost.
 6. Commands that run at the same time act as if one ran after the other.
-7. A damaged page is reported, and never used for an answer.
+7. A damaged page is reported, and never used for an answer. That includes one that's intact but out of date.
+8. Each page has exactly one use: it's the header, holds checksums, is in one tree, or is on the free list.
 
 ## Other rules
 - Adding a link that's there, or removing one that isn't, succeeds and changes nothing. So an edit that failed or was interrupted can simply be run again.
@@ -24,4 +25,6 @@ SPEC.md leaves these open. Each says what the program does meanwhile.
 - Lists are in increasing order of topic. `top` puts higher numbers first, and never lists a topic without links.
 - `apply` counts a topic once for each edit that promotes, demotes or searches it.
 - The page file never shrinks. Pages that removals free are used again.
+- A page is out of date if its checksum isn't the one that the header, or a page that the header leads to, records for it. So all that a command reads is from one commit. If a disk loses the header's write too, a command that meets no newer page works from the earlier commit. `verify` reports that, unless every write of the later commit to the pages that it reads was lost.
+- A database from before those records (format 1) still works. Its first edit makes it format 2, which older builds refuse, and each page is recorded from its next write on.
 - Damage is reported, and not repaired. A backup is a copy of the whole folder, made while no edit is running.

@@ -47,9 +47,10 @@ was carried out but its output was lost. A closed pipe gives 141.
 
 The modules in src/, from the bottom up:
 
-- **page, redo_log, pager:** checksummed pages in DB/pages, behind a cache. A transaction writes its
-  pages to a draft, commits by renaming that to DB/redo, and then replays it into DB/pages. After a
-  crash, readers read through the log, and the next writer replays it.
+- **page, checksums, redo_log, pager:** checksummed pages in DB/pages, behind a cache. The header
+  leads to a record of each page's checksum, which shows up a page that's out of date. A transaction
+  writes its pages to a draft, commits by renaming that to DB/redo, and then replays it into
+  DB/pages. After a crash, readers read through the log, and the next writer replays it.
 - **btree, graph, order:** three B+trees hold the neighbor lists, the numbers, and an order in which
   the topics could be peeled off. The order lets most searches stop after a few topics.
 - **promotion, demotion, engine:** the local searches, and the edits that start them.
@@ -59,7 +60,7 @@ On a graph of 200,000 topics and a million links, with a few very popular topics
 One edit took 2 ms, `verify` 0.5 s, and loading all the links 16 s and 100 MB of memory. Links drawn
 evenly at random are the hard case: searches grow long just before a new core forms, and loading a
 million took 7 minutes. The cache doesn't limit what one search, a batch's input, a command's output
-or `verify` holds in memory.
+or `verify` holds in memory, nor the record of checksums, which is at most 4 KB for each MB of file.
 
 ## What's proved, and what isn't
 

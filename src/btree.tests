@@ -23,7 +23,7 @@ fn height(edit pager: Pager) -> Int { pager.view(wide.root, body => body[height_
 // Compares every way to read the tree with the model, at keys from -200 to 200.
 fn expect_same(edit pager: Pager, model: Map<Int, Int>) {
   pages = wide.checked_pages(edit pager)
-  expect (pages + pager.own_pages()).sorted() == List.filled_by(pager.page_count(), i => Int(i))
+  expect (pages + pager.own_pages()).sorted() == List.filled_by(pager.page_count, i => Int(i))
 
   keys = model.keys().sorted()
   for n in -200..=200 {
@@ -102,7 +102,7 @@ test "a shrinking tree agrees with a map, and gives its pages back" {
       model[n] = n
     }
 
-    page_count = pager.page_count()
+    page_count = pager.page_count
     for step, n in doomed {
       for _ in 0..2 { wide.remove(edit pager, wide_key(n)) }
       model.swap_remove(n)
@@ -111,7 +111,7 @@ test "a shrinking tree agrees with a map, and gives its pages back" {
 
     expect pager.view(wide.root, body => body) == page.blank()
     for n in keys { wide.put(edit pager, wide_key(n), [n]) }
-    expect pager.page_count() == page_count
+    expect pager.page_count == page_count
   })
 }
 

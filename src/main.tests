@@ -129,6 +129,25 @@ test "verify passes a sound database, and names a damaged page" with scenarios {
   })
 }
 
+test "a page whose write was lost is reported, and isn't used for an answer" with scenarios {
+  with_path(() => {
+    before = read_file_bytes("db/pages") else panic("init made the page file")
+    expect run_command("add db 1 3").exit_code == 0
+    var bytes = read_file_bytes("db/pages") else panic("init made the page file")
+    (number, query) = each((1, "neighbors db 1"), (2, "core db 1"), (3, "top db"))
+    start = number * 4096
+    bytes[start..start + 4096].copy_from(before[start..start + 4096])
+    write_file("db/pages", bytes)
+
+    problem = "page {number} isn't from the same commit as the header"
+    for arguments in [query, "remove db 1 2", "verify db"] {
+      refuses(arguments, 3, "the database is damaged: {problem}")
+    }
+
+    expect read_file_bytes("db/pages") == bytes
+  })
+}
+
 const state: List<Text> = ["top db --min 1", "neighbors db 1", "verify db"]
 
 // These try a kill, a power loss and a failing disk at each file operation, and in the recovery.

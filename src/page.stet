@@ -39,4 +39,6 @@ pub fn decode(number: Int, bytes: [u8]) -> Body? {
   body
 }
 
+pub fn stored_checksum(bytes: [u8]) -> u32 { u32.wrap(bytes.load_le64(0)) }
+
 fn checksum(bytes: [u8]) -> u64 { crc.crc32c(0, bytes[number_at..]) }

@@ -3,16 +3,20 @@
 // A changed page goes to the redo log, at the commit or when the cache needs its room. Only the
 // replay of a committed log writes to the page file.
 import io
+import ./checksums { Checksums, Stamp }
 import ./page { Body, Damaged, page_bytes }
 import ./redo_log { RedoLog }
 
-// Page 0 is the header. These are the words of its body.
+// Page 0 is the header. These are the first words of its body, and the rest are checksums.
 const header_page = 0
 const format_word = 0
 const page_count_word = 1
 const first_free_word = 2
 
-const format = 0x01_74_69_6e_6b  // "knit", version 1
+const format = 0x02_74_69_6e_6b  // "knit", version 2
+
+// Version 1 is the same, except that it records no checksums. The first change upgrades it.
+const first_format = 0x01_74_69_6e_6b
 
 // A free page has this mark in its first word, and the next free page in its second.
 const free_mark = -1
@@ -25,12 +29,15 @@ pub data Database { folder: Path, cache_pages: CachePages }
 
 pub data NoDatabase {}
 
-type Frame { number: Int, body: Box<Body>, is_dirty: Bool = false, was_used: Bool = true }
+type Frame { number: Size, body: Box<Body>, is_dirty: Bool = false, was_used: Bool = true }
 
 pub type Pager {
   database: Database,
   file: io.File,
   log: RedoLog?,  // has newer pages than the file: a writer's draft, or what a crash left a reader
+  checksums: Checksums,
+  pub readonly page_count: Size,
+  first_free: Int,
   frames: List<Frame> = [],
   frame_by_page: Map<Int, Size> = Map(),
   clock_hand: Size = 0,
@@ -52,13 +59,46 @@ pub fn create(folder: Path, blank_pages: Size) -> Bool {
     fail Damaged { what: "there's a redo log, but no page file" }
   }
 
-  var header = page.blank()
-  header[format_word] = format
-  header[page_count_word] = 1 + blank_pages
-  var bytes = page.encode(header_page, header).list()
-  for number in 1..=blank_pages { bytes.extend(page.encode(number, page.blank())) }
-  io.save(pages_path(folder), bytes)
+  var table = Checksums(page.blank()), page_count: Size = 1 + blank_pages, bytes = List<u8>()
+  for number in 1..page_count {
+    table.set(number, add_page(edit bytes, number, page.blank()), (_, _) => page.blank())
+  }
+
+  first_block = table.save(edit page_count, (number, body) => add_page(edit bytes, number, body))
+  header = page.encode(header_page, header_of(first_block, page_count, end_of_free_list))
+  io.save(pages_path(folder), header + bytes)
   true
+}
+
+fn add_page(edit bytes: List<u8>, number: Int, body: Body) -> Stamp {
+  encoded = page.encode(number, body)
+  bytes.extend(encoded)
+  checksums.stamp_of(encoded)
+}
+
+fn header_of(first_block: Body, page_count: Size, first_free: Int) -> Body {
+  var header = first_block
+  header[format_word] = format
+  header[page_count_word] = page_count
+  header[first_free_word] = first_free
+  header
+}
+
+fn Pager.open(database: Database, take file: io.File, take log: RedoLog?) -> Pager {
+  header = read_page(file, log, header_page, checksums.unrecorded)
+  is_known = header[format_word] == format or header[format_word] == first_format
+  if not is_known or not 0 < header[page_count_word] <= Size.largest() {
+    fail Damaged { what: "the page file has an unknown format" }
+  }
+
+  Pager {
+    database,
+    file,
+    log,
+    checksums: Checksums(header),
+    page_count: header[page_count_word],
+    first_free: header[first_free_word],
+  }
 }
 
 // Runs `work`, which mustn't change a page, on the last committed state. It reads through a log
@@ -67,13 +107,7 @@ pub fn read<T: Owned, E>(database: Database, work: fn(edit Pager) -> T fails E) 
   folder = database.folder
   if not io.exists(pages_path(folder)) { fail NoDatabase {} }
   _lock = io.lock("{folder}/", shared: true)
-  var pager = Pager {
-    database,
-    file: io.open(pages_path(folder)),
-    log: redo_log.open_committed(folder),
-  }
-
-  pager.check_format()
+  var pager = Pager.open(database, io.open(pages_path(folder)), redo_log.open_committed(folder))
   work(edit pager)
 }
 
@@ -86,8 +120,7 @@ pub fn change<T: Owned, E>(database: Database, work: fn(edit Pager) -> T fails E
   file = io.open_to_write(pages_path(folder), create: false)
   recover(folder, file)
 
-  var pager = Pager { database, file, log: none }
-  pager.check_format()
+  var pager = Pager.open(database, file, none)
   answer = pager.work_and_commit(work) catch e {
     // This only frees space. The next writer does it too.
     redo_log.discard_draft(folder) catch _ {}
@@ -122,12 +155,13 @@ fn Pager.work_and_commit<T: Owned, E>(edit self, work: fn(edit Pager) -> T fails
   // In this order, neighboring pages can be replayed in one write.
   dirty = @frames.filter_map(frame => if frame.is_dirty { frame.number } else { none }).sorted()
   for number in dirty { @write_to_log(@frame_by_page[number]) }
-  if @log is some(log) { log.commit(@database.folder) }
-  answer
-}
+  if edit @log is some(log) {
+    first_block = @checksums.save(edit @page_count, (number, body) => put(edit log, number, body))
+    _ = put(edit log, header_page, header_of(first_block, @page_count, @first_free))
+    log.commit(@database.folder)
+  }
 
-fn Pager.check_format(edit self) {
-  if @header(format_word) != format { fail Damaged { what: "the page file has an unknown format" } }
+  answer
 }
 
 // Lends a page to `look`. Only one page is in use at a time, so a cache of any size will do.
@@ -142,47 +176,46 @@ pub fn Pager.body_to_edit(edit self, number: Int) -> edit Body fails Damaged | i
   @frames[at].body.value
 }
 
-fn Pager.header(edit self, word: Int) -> Int { @view(header_page, body => body[word]) }
-
-pub fn Pager.page_count(edit self) -> Int { @header(page_count_word) }
-
 // Returns the number of a blank page. The file only grows if no page is free.
 pub fn Pager.allocate(edit self) -> Int {
-  free = @header(first_free_word)
+  free = @first_free
   if free != end_of_free_list {
     next = @next_free(free)
-    @body_to_edit(header_page)[first_free_word] = next
     @body_to_edit(free).fill(0)
+    @first_free = next
     return free
   }
 
-  number = @page_count()
-  @body_to_edit(header_page)[page_count_word] = number + 1
+  number = @page_count
   _ = @admit(Frame { number, body: Box.of(page.blank()), is_dirty: true })
+  @page_count += 1
   number
 }
 
 pub fn Pager.free(edit self, number: Int) {
-  next = replace(edit @body_to_edit(header_page)[first_free_word], number)
+  next = @first_free
   edit body = @body_to_edit(number)
   body.fill(0)
   body[0] = free_mark
   body[1] = next
+  @first_free = number
 }
 
-// Returns the numbers of the pages that aren't lent out: the header, and the free list.
+// Reads the pages that aren't lent out, and returns their numbers: the header, the rest of the
+// checksums, and the free list.
 pub fn Pager.own_pages(edit self) -> List<Int> {
-  var pages = Set.of([header_page]), free = @header(first_free_word)
+  var free_pages = Set<Int>(), free = @first_free
   while free != end_of_free_list {
-    if pages.has(free) {
+    if free_pages.has(free) {
       fail Damaged { what: "page {free} is on the free list twice" }
     }
 
-    pages.add(free)
+    free_pages.add(free)
     free = @next_free(free)
   }
 
-  pages.keys()
+  @checksums.pages(@page_count, (at, stamp) => read_page(@file, @log, at, stamp))
+    + free_pages.keys()
 }
 
 fn Pager.next_free(edit self, number: Int) -> Int {
@@ -201,15 +234,28 @@ fn Pager.frame_of(edit self, number: Int) -> Size {
 }
 
 fn Pager.load(edit self, number: Int) -> Size {
-  if @log is some(log) and log.get(number) is some(body) {
-    return @admit(Frame { number, body: Box.of(body) })
-  }
+  if not header_page < number < @page_count { fail Damaged { what: "there's no page {number}" } }
+  expected = @checksums.get(number, (at, stamp) => read_page(@file, @log, at, stamp))
+  @admit(Frame { number, body: Box.of(read_page(@file, @log, number, expected)) })
+}
 
-  bytes = @file.read_exact(number * page_bytes, page_bytes)
+// Every page is read here.
+fn read_page(file: io.File, log: RedoLog?, number: Int, expected: Stamp) -> Body {
+  logged = if log is some(newer) { newer.get(number) } else { none }
+  bytes = logged
+    else file.read_exact(number * page_bytes, page_bytes)
     else fail Damaged { what: "the page file ends before page {number}" }
 
+  body_of(bytes, number, expected)
+}
+
+fn body_of(bytes: [u8], number: Int, expected: Stamp) -> Body {
   body = page.decode(number, bytes) else fail Damaged { what: "page {number} is unreadable" }
-  @admit(Frame { number, body: Box.of(body) })
+  if expected != checksums.unrecorded and checksums.stamp_of(bytes) != expected {
+    fail Damaged { what: "page {number} isn't from the same commit as the header" }
+  }
+
+  body
 }
 
 // Puts a page in the cache, and returns its position.
@@ -239,6 +285,13 @@ fn Pager.write_to_log(edit self, at: Size) {
   }
 
   edit log = @log else panic("the draft was just started")
-  log.put(@frames[at].number, @frames[at].body.value)
+  stamp = put(edit log, @frames[at].number, @frames[at].body.value)
+  @checksums.set(@frames[at].number, stamp, (block, its) => read_page(@file, @log, block, its))
   @frames[at].is_dirty = false
+}
+
+fn put(edit log: RedoLog, number: Int, body: Body) -> Stamp {
+  bytes = page.encode(number, body)
+  log.put(number, bytes)
+  checksums.stamp_of(bytes)
 }

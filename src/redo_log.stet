@@ -6,7 +6,7 @@
 //
 // Slot 0 is a header. Each other slot holds a different page, in no order.
 import io
-import ./page { Body, Damaged, page_bytes }
+import ./page { Damaged, page_bytes }
 
 // The header carries a number that no real page has. These are the words of its body.
 const header_number = -1
@@ -33,17 +33,16 @@ pub fn start_draft(folder: Path, kept_pages: Size) -> RedoLog {
 
 pub fn discard_draft(folder: Path) { io.remove(draft_path(folder), durable: false) }
 
-// A page that's put again takes its old slot, so the log is never larger than what has changed.
-pub fn RedoLog.put(edit self, number: Int, body: Body) {
+// Takes an encoded page. One that's put again takes its old slot, so the log is never larger than
+// what has changed.
+pub fn RedoLog.put(edit self, number: Int, bytes: [u8; page_bytes]) {
   next_slot = @slots.size + 1
   slot = @slots.get_or_insert(number, next_slot)
-  @file.write_at(slot * page_bytes, page.encode(number, body))
+  @file.write_at(slot * page_bytes, bytes)
 }
 
-pub fn RedoLog.get(self, number: Int) -> Body? {
-  slot = try @slots.get(number)
-  page.decode(number, read_slot(@file, slot)) else fail damaged(slot)
-}
+// Returns a page's bytes, which the caller has to check.
+pub fn RedoLog.get(self, number: Int) -> List<u8>? { read_slot(@file, try @slots.get(number)) }
 
 // Once this returns, the transaction survives a power cut.
 pub fn RedoLog.commit(self, folder: Path) {

@@ -2,12 +2,14 @@ import system { FakeDisk }
 
 with Fs, Disk, FileInfo, FileControl = FakeDisk.new()
 
-fn filled(word: Int) -> Body { [word; page.body_words] }
+fn filled(number: Int, word: Int) -> [u8; page_bytes] {
+  page.encode(number, [word; page.body_words])
+}
 
 // The bytes of a page file whose pages are filled with these words.
 fn file_of(words: [Int]) -> List<u8> {
   var bytes = List<u8>()
-  for number, word in words { bytes.extend(page.encode(number, filled(word))) }
+  for number, word in words { bytes.extend(filled(number, word)) }
   bytes
 }
 
@@ -16,13 +18,16 @@ fn draft() -> RedoLog {
   io.make_folders("db")
   io.save("db/pages", file_of([10, 11, 12]))
   var log = start_draft("db", 3)
-  for (number, word) in [(2, 99), (3, 23), (0, 20), (2, 22)] { log.put(number, filled(word)) }
+  for (number, word) in [(2, 99), (3, 23), (0, 20), (2, 22)] {
+    log.put(number, filled(number, word))
+  }
+
   log
 }
 
 test "a draft holds the latest version of each page, and doesn't count" {
   log = draft()
-  expect log.get(2) == filled(22) and log.get(1) is none
+  expect log.get(2) == filled(2, 22).list() and log.get(1) is none
   expect log.file.size() == 4 * page_bytes
   expect open_committed("db") is none
 }

@@ -8,7 +8,7 @@ pub data Summary { topics: Int, links: Int, highest_core: Int, pages: Int }
 
 // Fails with the first thing that's wrong.
 pub fn check(edit pager: Pager) -> Summary {
-  pages = pager.page_count()
+  pages = pager.page_count
   check_pages(edit pager)
 
   // A topic's position in this map is its number in the recalculation.
@@ -37,7 +37,7 @@ pub fn check(edit pager: Pager) -> Summary {
 fn check_pages(edit pager: Pager) {
   var used = pager.own_pages()
   used.append(graph.checked_pages(edit pager))
-  check_uses(used, pager.page_count())
+  check_uses(used, pager.page_count)
 }
 
 fn check_uses(used: [Int], page_count: Int) {
