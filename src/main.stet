@@ -7,6 +7,25 @@ import ./edits { Edit, Problem, link }
 import ./graph { Topic }
 import ./page { Damaged }
 import ./pager { CachePages, Database, NoDatabase }
+import ./redo_log
+
+// Once it's made, the page file is only changed by the replay of a log, which has to be committed.
+claim never uses files except [
+  files.read,
+  io.lock,
+  io.sync,
+  io.open_to_write,
+  pager.create,
+  redo_log.start_draft,
+  redo_log.discard_draft,
+  redo_log.Draft.put,
+  redo_log.Draft.commit,
+  redo_log.RedoLog.replay,
+]
+
+claim before redo_log.RedoLog.replay(_, _, _) {
+  redo_log.Draft.commit returned _ or redo_log.open_committed returned some(_)
+}
 
 // Keeps a graph of linked topics in the folder DB, with each topic's core number.
 data Options {

@@ -5,7 +5,7 @@
 import io
 import ./checksums { Checksums, Stamp }
 import ./page { Body, Damaged, page_bytes }
-import ./redo_log { RedoLog }
+import ./redo_log { Draft, RedoLog }
 
 // Page 0 is the header. These are the first words of its body, and the rest are checksums.
 const header_page = 0
@@ -31,10 +31,16 @@ pub data NoDatabase {}
 
 type Frame { number: Size, body: Box<Body>, is_dirty: Bool = false, was_used: Bool = true }
 
+// The places where a page may be, with the newest version first.
+type Files {
+  draft: Draft? = none,
+  log: RedoLog?,  // a writer's own once it commits, or what a crash left a reader
+  pages: io.File,
+}
+
 pub type Pager {
   database: Database,
-  file: io.File,
-  log: RedoLog?,  // has newer pages than the file: a writer's draft, or what a crash left a reader
+  files: Files,
   checksums: Checksums,
   pub readonly page_count: Size,
   first_free: Int,
@@ -48,6 +54,8 @@ fn pages_path(folder: Path) -> Path { "{folder}/pages" }
 // Makes a database in which pages 1 to `blank_pages` are allocated. Returns false, and changes
 // nothing, if there's one already.
 pub fn create(folder: Path, blank_pages: Size) -> Bool {
+  claim before io.save(path, _, _) { io.exists(path) returned false }
+
   io.make_folders(folder)
   _lock = io.lock("{folder}/")
   if io.exists(pages_path(folder)) {
@@ -84,8 +92,8 @@ fn header_of(first_block: Body, page_count: Size, first_free: Int) -> Body {
   header
 }
 
-fn Pager.open(database: Database, take file: io.File, take log: RedoLog?) -> Pager {
-  header = read_page(file, log, header_page, checksums.unrecorded)
+fn Pager.open(database: Database, take files: Files) -> Pager {
+  header = files.read(header_page, checksums.unrecorded)
   is_known = header[format_word] == format or header[format_word] == first_format
   if not is_known or not 0 < header[page_count_word] <= Size.largest() {
     fail Damaged { what: "the page file has an unknown format" }
@@ -93,8 +101,7 @@ fn Pager.open(database: Database, take file: io.File, take log: RedoLog?) -> Pag
 
   Pager {
     database,
-    file,
-    log,
+    files,
     checksums: Checksums(header),
     page_count: header[page_count_word],
     first_free: header[first_free_word],
@@ -107,28 +114,35 @@ pub fn read<T: Owned, E>(database: Database, work: fn(edit Pager) -> T fails E) 
   folder = database.folder
   if not io.exists(pages_path(folder)) { fail NoDatabase {} }
   _lock = io.lock("{folder}/", shared: true)
-  var pager = Pager.open(database, io.open(pages_path(folder)), redo_log.open_committed(folder))
+  files = Files { pages: io.open(pages_path(folder)), log: redo_log.open_committed(folder) }
+  var pager = Pager.open(database, files)
   work(edit pager)
 }
 
 // Runs `work`, and saves all that it changed, or nothing if it fails. If this returns, the changes
 // are durable.
 pub fn change<T: Owned, E>(database: Database, work: fn(edit Pager) -> T fails E) -> T {
+  claim if succeeds { Pager.commit returned _ }
+
   folder = database.folder
   if not io.exists(pages_path(folder)) { fail NoDatabase {} }
   _lock = io.lock("{folder}/")
   file = io.open_to_write(pages_path(folder), create: false)
   recover(folder, file)
 
-  var pager = Pager.open(database, file, none)
-  answer = pager.work_and_commit(work) catch e {
+  var pager = Pager.open(database, Files { pages: file, log: none })
+  answer = {
+    worked = work(edit pager)
+    pager.commit()
+    worked
+  } catch e {
     // This only frees space. The next writer does it too.
     redo_log.discard_draft(folder) catch _ {}
     fail e
   }
 
-  if pager.log is some(log) {
-    log.replay(folder, pager.file) catch e {
+  if pager.files.log is some(log) {
+    log.replay(folder, pager.files.pages) catch e {
       Log.line("knit: the edit is saved, but stays in the redo log until the next one: {e}")
     }
   }
@@ -146,22 +160,22 @@ fn recover(folder: Path, file: io.File) {
   log.replay(folder, file)
 }
 
-fn Pager.work_and_commit<T: Owned, E>(edit self, work: fn(edit Pager) -> T fails E) -> T {
-  // If any page went to the log, this only returns once the log is committed.
-  claim if succeeds and @log is not none { RedoLog.commit returned _ } except [work]
-
-  answer = work(edit self)
+// Saves every page that has changed.
+fn Pager.commit(edit self) {
+  // If any page went to the draft, this only returns once that's committed.
+  claim if succeeds {
+    Draft.commit returned _ or (old @files.draft is none and not Draft.put called)
+  }
 
   // In this order, neighboring pages can be replayed in one write.
   dirty = @frames.filter_map(frame => if frame.is_dirty { frame.number } else { none }).sorted()
   for number in dirty { @write_to_log(@frame_by_page[number]) }
-  if edit @log is some(log) {
-    first_block = @checksums.save(edit @page_count, (number, body) => put(edit log, number, body))
-    _ = put(edit log, header_page, header_of(first_block, @page_count, @first_free))
-    log.commit(@database.folder)
+  if @files.draft.take() is some(started) {
+    var draft = started
+    first_block = @checksums.save(edit @page_count, (number, body) => put(edit draft, number, body))
+    _ = put(edit draft, header_page, header_of(first_block, @page_count, @first_free))
+    @files.log = draft.commit(@database.folder)
   }
-
-  answer
 }
 
 // Lends a page to `look`. Only one page is in use at a time, so a cache of any size will do.
@@ -214,8 +228,7 @@ pub fn Pager.own_pages(edit self) -> List<Int> {
     free = @next_free(free)
   }
 
-  @checksums.pages(@page_count, (at, stamp) => read_page(@file, @log, at, stamp))
-    + free_pages.keys()
+  @checksums.pages(@page_count, (at, stamp) => @files.read(at, stamp)) + free_pages.keys()
 }
 
 fn Pager.next_free(edit self, number: Int) -> Int {
@@ -235,15 +248,17 @@ fn Pager.frame_of(edit self, number: Int) -> Size {
 
 fn Pager.load(edit self, number: Int) -> Size {
   if not header_page < number < @page_count { fail Damaged { what: "there's no page {number}" } }
-  expected = @checksums.get(number, (at, stamp) => read_page(@file, @log, at, stamp))
-  @admit(Frame { number, body: Box.of(read_page(@file, @log, number, expected)) })
+  expected = @checksums.get(number, (at, stamp) => @files.read(at, stamp))
+  @admit(Frame { number, body: Box.of(@files.read(number, expected)) })
 }
 
 // Every page is read here.
-fn read_page(file: io.File, log: RedoLog?, number: Int, expected: Stamp) -> Body {
-  logged = if log is some(newer) { newer.get(number) } else { none }
-  bytes = logged
-    else file.read_exact(number * page_bytes, page_bytes)
+fn Files.read(self, number: Int, expected: Stamp) -> Body {
+  drafted = if @draft is some(draft) { draft.get(number) } else { none }
+  logged = if @log is some(log) { log.get(number) } else { none }
+  bytes = drafted
+    else logged
+    else @pages.read_exact(number * page_bytes, page_bytes)
     else fail Damaged { what: "the page file ends before page {number}" }
 
   body_of(bytes, number, expected)
@@ -280,18 +295,18 @@ fn Pager.evict(edit self) -> Size {
 }
 
 fn Pager.write_to_log(edit self, at: Size) {
-  if @log is none {
-    @log = redo_log.start_draft(@database.folder, @file.size() / page_bytes)
+  if @files.draft is none {
+    @files.draft = redo_log.start_draft(@database.folder, @files.pages.size() / page_bytes)
   }
 
-  edit log = @log else panic("the draft was just started")
-  stamp = put(edit log, @frames[at].number, @frames[at].body.value)
-  @checksums.set(@frames[at].number, stamp, (block, its) => read_page(@file, @log, block, its))
+  edit draft = @files.draft else panic("the draft was just started")
+  stamp = put(edit draft, @frames[at].number, @frames[at].body.value)
+  @checksums.set(@frames[at].number, stamp, (block, its) => @files.read(block, its))
   @frames[at].is_dirty = false
 }
 
-fn put(edit log: RedoLog, number: Int, body: Body) -> Stamp {
+fn put(edit draft: Draft, number: Int, body: Body) -> Stamp {
   bytes = page.encode(number, body)
-  log.put(number, bytes)
+  draft.put(number, bytes)
   checksums.stamp_of(bytes)
 }

@@ -103,7 +103,7 @@ test "a change that only fits in the log is saved, and reaches the file once the
 
 test "a log isn't replayed over a new page file" {
   io.make_folders("db")
-  redo_log.start_draft("db", 4).commit("db")
+  _ = redo_log.start_draft("db", 4).commit("db")
   expect create("db", 3) fails Damaged { what: "there's a redo log, but no page file" }
 }
 

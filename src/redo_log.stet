@@ -16,54 +16,83 @@ const kept_pages_word = 1
 // A replay copies up to this many pages at a time.
 const batch_pages = 256
 
+// A log that's committed. Only `Draft.commit` and `open_committed` give one out, so no other can be
+// replayed.
 pub type RedoLog {
   file: io.File,
   kept_pages: Size,              // the page file's length before the transaction
   slots: Map<Int, Int> = Map(),  // by page number, in the order of the slots
 }
 
+// A log that's still being written.
+pub type Draft { log: RedoLog }
+
 fn draft_path(folder: Path) -> Path { "{folder}/redo.draft" }
 
 fn committed_path(folder: Path) -> Path { "{folder}/redo" }
 
-pub fn start_draft(folder: Path, kept_pages: Size) -> RedoLog {
+pub fn start_draft(folder: Path, kept_pages: Size) -> Draft {
+  claim before io.create_new(path, _) { path == draft_path(folder) }
+
   file = io.create_new(draft_path(folder), replacing: "{folder}/pages")
-  RedoLog { file, kept_pages }
+  Draft { log: RedoLog { file, kept_pages } }
 }
 
-pub fn discard_draft(folder: Path) { io.remove(draft_path(folder), durable: false) }
+pub fn discard_draft(folder: Path) {
+  claim before io.remove(path, _) { path == draft_path(folder) }
+
+  io.remove(draft_path(folder), durable: false)
+}
 
 // Takes an encoded page. One that's put again takes its old slot, so the log is never larger than
 // what has changed.
-pub fn RedoLog.put(edit self, number: Int, bytes: [u8; page_bytes]) {
-  next_slot = @slots.size + 1
-  slot = @slots.get_or_insert(number, next_slot)
-  @file.write_at(slot * page_bytes, bytes)
+pub fn Draft.put(edit self, number: Int, bytes: [u8; page_bytes]) {
+  // It writes these bytes to the page's slot in the draft, and nothing else.
+  claim io.File.write_at.calls.size <= 1
+  claim if succeeds {
+    @log.slots.get(number) is some(slot)
+      and io.File.write_at(@log.file, slot * page_bytes, bytes) returned _
+  }
+
+  next_slot = @log.slots.size + 1
+  slot = @log.slots.get_or_insert(number, next_slot)
+  @log.file.write_at(slot * page_bytes, bytes)
 }
+
+pub fn Draft.get(self, number: Int) -> List<u8>? { @log.get(number) }
 
 // Returns a page's bytes, which the caller has to check.
 pub fn RedoLog.get(self, number: Int) -> List<u8>? { read_slot(@file, try @slots.get(number)) }
 
 // Once this returns, the transaction survives a power cut.
-pub fn RedoLog.commit(self, folder: Path) {
+pub fn Draft.commit(take self, folder: Path) -> RedoLog {
   // The draft gets its name only after all its writes are synced, and then that name is synced.
   claim before io.File.write_at(_, _, _) { io.File.sync never called }
-  claim before io.rename(_, _, _) { io.File.sync(@file) returned _ }
+  claim before io.rename(_, _, _) { io.File.sync(@log.file) returned _ }
   claim before io.sync(_) { io.rename returned _ }
   claim if succeeds { io.sync(folder) returned _ }
 
+  // It touches no file but the draft.
+  claim before io.File.write_at(file, at, _) { file == @log.file and at == 0 }
+  claim before io.rename(from, to, _) {
+    from == draft_path(folder) and to == committed_path(folder)
+  }
+
   var header = page.blank()
-  header[slot_count_word] = @slots.size
-  header[kept_pages_word] = @kept_pages
-  @file.write_at(0, page.encode(header_number, header))
-  @file.sync()
+  header[slot_count_word] = @log.slots.size
+  header[kept_pages_word] = @log.kept_pages
+  @log.file.write_at(0, page.encode(header_number, header))
+  @log.file.sync()
   io.rename(draft_path(folder), committed_path(folder), durable: false)
   io.sync(folder)
+  take @log
 }
 
 // Returns the log of a transaction that was committed, and may not have reached the page file.
 // All of it is checked here, so a damaged log is never partly replayed.
 pub fn open_committed(folder: Path) -> RedoLog? {
+  claim before io.open(path) { path == committed_path(folder) }
+
   file = io.open(committed_path(folder)) catch io.Error { reason: :missing, .. } { return none }
   header = page.decode(header_number, read_slot(file, 0)) else fail damaged(0)
   kept_pages = Size.of(header[kept_pages_word]) else fail damaged(0)
@@ -79,6 +108,14 @@ pub fn open_committed(folder: Path) -> RedoLog? {
 // Copies a committed log into the page file, and then removes it. If this is interrupted, it can
 // be done again from the start.
 pub fn RedoLog.replay(self, folder: Path, pages: io.File) {
+  // What it writes has just been read from the log, and goes where its first page belongs.
+  claim before io.File.write_at(_, at, bytes) {
+    last io.File.read_exact(@file, from, _) returned some(run)
+      and run == bytes
+      and @slots.keys().get(from / page_bytes - 1) is some(number)
+      and at == number * page_bytes
+  }
+
   // The log is removed only after all the writes are synced.
   claim before io.File.write_at(_, _, _) { io.File.sync never called }
   claim before io.remove(_, _) { io.File.sync(pages) returned _ }

@@ -14,7 +14,7 @@ fn file_of(words: [Int]) -> List<u8> {
 }
 
 // Drafts a change from the pages 10, 11, 12 to the pages 20, 11, 22, 23.
-fn draft() -> RedoLog {
+fn draft() -> Draft {
   io.make_folders("db")
   io.save("db/pages", file_of([10, 11, 12]))
   var log = start_draft("db", 3)
@@ -28,12 +28,12 @@ fn draft() -> RedoLog {
 test "a draft holds the latest version of each page, and doesn't count" {
   log = draft()
   expect log.get(2) == filled(2, 22).list() and log.get(1) is none
-  expect log.file.size() == 4 * page_bytes
+  expect log.log.file.size() == 4 * page_bytes
   expect open_committed("db") is none
 }
 
 test "a committed log is replayed after a power cut" {
-  draft().commit("db")
+  _ = draft().commit("db")
   Disk.restart(each(0..4))
   log = try open_committed("db")
   log.replay("db", io.open_to_write("db/pages"))
@@ -43,8 +43,7 @@ test "a committed log is replayed after a power cut" {
 }
 
 test "a replay whose sync failed can be done again" {
-  log = draft()
-  log.commit("db")
+  log = draft().commit("db")
   pages = io.open_to_write("db/pages")
   Disk.failing_syncs = 1
   expect log.replay("db", pages) fails io.Error { .. }
@@ -54,7 +53,7 @@ test "a replay whose sync failed can be done again" {
 }
 
 test "a committed log that's changed or cut short is refused" {
-  draft().commit("db")
+  _ = draft().commit("db")
   slot = each(0..4)
   file = io.open_to_write("db/redo")
   if each(true, false) {
