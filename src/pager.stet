@@ -47,7 +47,21 @@ pub type Pager {
   frames: List<Frame> = [],
   frame_by_page: Map<Int, Size> = Map(),
   clock_hand: Size = 0,
+
+  // The pages that were made, or lent to be edited, since they last went to the draft.
+  unsaved: ProofOnly<SpecSet<Int>> = proof_only(SpecSet<Int>()),
 }
+  // The cache has no page twice, and a page is never taken for another.
+  claim every at, frame in @frames {
+    frame.number < @page_count and @frame_by_page.get(frame.number) == at
+  }
+  claim every number, at in @frame_by_page { at < @frames.size and @frames[at].number == number }
+  // A change stays in the cache, and stays marked, until it's in the draft.
+  claim every number: Int {
+    if @unsaved.has(number) {
+      @frame_by_page.get(number) is some(at) and @frames[at].is_dirty
+    }
+  }
 
 fn pages_path(folder: Path) -> Path { "{folder}/pages" }
 
@@ -169,13 +183,27 @@ fn Pager.commit(edit self) {
 
   // In this order, neighboring pages can be replayed in one write.
   dirty = @frames.filter_map(frame => if frame.is_dirty { frame.number } else { none }).sorted()
-  for number in dirty { @write_to_log(@frame_by_page[number]) }
+  for done, number in dirty {
+    invariant every other: Int {
+      if @unsaved.has(other) { dirty[done..].has(other) }
+    }
+
+    @write_to_log(@frame_by_page[number])
+  }
+
+  // Every page that has changed is now in the draft.
+  holds(proof_only(every number: Int { not @unsaved.has(number) }))
   if @files.draft.take() is some(started) {
     var draft = started
     first_block = @checksums.save(edit @page_count, (number, body) => put(edit draft, number, body))
     _ = put(edit draft, header_page, header_of(first_block, @page_count, @first_free))
     @files.log = draft.commit(@database.folder)
   }
+}
+
+// Its callers have to prove the fact.
+fn holds(fact: ProofOnly<Bool>) {
+  proved require fact
 }
 
 // Lends a page to `look`. Only one page is in use at a time, so a cache of any size will do.
@@ -185,8 +213,7 @@ pub fn Pager.view<T: Owned, E>(edit self, number: Int, look: fn(Body) -> T fails
 }
 
 pub fn Pager.body_to_edit(edit self, number: Int) -> edit Body fails Damaged | io.Error {
-  at = @frame_of(number)
-  @frames[at].is_dirty = true
+  at = @frame_to_edit(number)
   @frames[at].body.value
 }
 
@@ -201,8 +228,9 @@ pub fn Pager.allocate(edit self) -> Int {
   }
 
   number = @page_count
-  _ = @admit(Frame { number, body: Box.of(page.blank()), is_dirty: true })
   @page_count += 1
+  _ = @admit(Frame { number, body: Box.of(page.blank()) })
+  _ = @frame_to_edit(number)
   number
 }
 
@@ -240,13 +268,29 @@ fn Pager.next_free(edit self, number: Int) -> Int {
   next
 }
 
+fn Pager.frame_to_edit(edit self, number: Int) -> Size {
+  claim if succeeds {
+    @frame_by_page.get(number) == result and @unsaved.has(number)
+  }
+
+  at = @frame_of(number)
+  @frames[at].is_dirty = true
+  @unsaved = proof_only(@unsaved.with_key(number))
+  at
+}
+
 fn Pager.frame_of(edit self, number: Int) -> Size {
+  claim if succeeds { @frame_by_page.get(number) == result }
+
   at = @frame_by_page.get(number) else return @load(number)
   @frames[at].was_used = true
   at
 }
 
 fn Pager.load(edit self, number: Int) -> Size {
+  proved require not @frame_by_page.has(number)
+  claim if succeeds { @frame_by_page.get(number) == result }
+
   if not header_page < number < @page_count { fail Damaged { what: "there's no page {number}" } }
   expected = @checksums.get(number, (at, stamp) => @files.read(at, stamp))
   @admit(Frame { number, body: Box.of(@files.read(number, expected)) })
@@ -265,6 +309,9 @@ fn Files.read(self, number: Int, expected: Stamp) -> Body {
 }
 
 fn body_of(bytes: [u8], number: Int, expected: Stamp) -> Body {
+  claim if succeeds { page.decode(number, bytes) == result }
+  claim if succeeds and expected != checksums.unrecorded { checksums.stamp_of(bytes) == expected }
+
   body = page.decode(number, bytes) else fail Damaged { what: "page {number} is unreadable" }
   if expected != checksums.unrecorded and checksums.stamp_of(bytes) != expected {
     fail Damaged { what: "page {number} isn't from the same commit as the header" }
@@ -275,14 +322,26 @@ fn body_of(bytes: [u8], number: Int, expected: Stamp) -> Body {
 
 // Puts a page in the cache, and returns its position.
 fn Pager.admit(edit self, take frame: Frame) -> Size {
-  at = if @frames.size < @database.cache_pages { @frames.size } else { @evict() }
+  proved require frame.number < @page_count and not @frame_by_page.has(frame.number)
+  claim if succeeds { @frame_by_page.get(frame.number) == result }
+
+  if @frames.size < @database.cache_pages {
+    @frame_by_page[frame.number] = @frames.size
+    @frames.push(frame)
+    return @frames.size - 1
+  }
+
+  at = @clean_frame()
+  @frame_by_page.swap_remove(@frames[at].number)
   @frame_by_page[frame.number] = at
-  if at == @frames.size { @frames.push(frame) } else { @frames[at] = frame }
+  @frames[at] = frame
   at
 }
 
-// Vacates a frame that hasn't been used since the clock's hand last passed it.
-fn Pager.evict(edit self) -> Size {
+// Finds a frame that hasn't been used since the clock's hand last passed it, and saves its changes.
+fn Pager.clean_frame(edit self) -> Size {
+  claim if succeeds { result < @frames.size and not @frames[result].is_dirty }
+
   while replace(edit @frames[@clock_hand].was_used, false) {
     @clock_hand = (@clock_hand + 1) % @frames.size
   }
@@ -290,11 +349,22 @@ fn Pager.evict(edit self) -> Size {
   at = @clock_hand
   @clock_hand = (at + 1) % @frames.size
   if @frames[at].is_dirty { @write_to_log(at) }
-  @frame_by_page.swap_remove(@frames[at].number)
   at
 }
 
 fn Pager.write_to_log(edit self, at: Size) {
+  spec frame = (old @frames)[at]
+  require at < @frames.size
+
+  // A page only stops being unsaved once all that it holds is in the draft.
+  claim identical(
+    @unsaved,
+    if succeeds { (old @unsaved).without(frame.number) } else { old @unsaved },
+  )
+  claim if succeeds {
+    put(_, frame.number, frame.body.value) returned _ and @files.draft is not none
+  }
+
   if @files.draft is none {
     @files.draft = redo_log.start_draft(@database.folder, @files.pages.size() / page_bytes)
   }
@@ -303,9 +373,12 @@ fn Pager.write_to_log(edit self, at: Size) {
   stamp = put(edit draft, @frames[at].number, @frames[at].body.value)
   @checksums.set(@frames[at].number, stamp, (block, its) => @files.read(block, its))
   @frames[at].is_dirty = false
+  @unsaved = proof_only(@unsaved.without(@frames[at].number))
 }
 
 fn put(edit draft: Draft, number: Int, body: Body) -> Stamp {
+  claim if succeeds { Draft.put(_, number, page.encode(number, body)) returned _ }
+
   bytes = page.encode(number, body)
   draft.put(number, bytes)
   checksums.stamp_of(bytes)

@@ -26,6 +26,8 @@ pub type RedoLog {
 
 // A log that's still being written.
 pub type Draft { log: RedoLog }
+  // No two pages share a slot, and none has the header's.
+  claim every at, entry in @log.slots.entry_list() { entry.value == at + 1 }
 
 fn draft_path(folder: Path) -> Path { "{folder}/redo.draft" }
 
@@ -47,6 +49,9 @@ pub fn discard_draft(folder: Path) {
 // Takes an encoded page. One that's put again takes its old slot, so the log is never larger than
 // what has changed.
 pub fn Draft.put(edit self, number: Int, bytes: [u8; page_bytes]) {
+  // No page is dropped.
+  claim every other, slot in old @log.slots { @log.slots.get(other) == slot }
+
   // It writes these bytes to the page's slot in the draft, and nothing else.
   claim io.File.write_at.calls.size <= 1
   claim if succeeds {
@@ -105,15 +110,28 @@ pub fn open_committed(folder: Path) -> RedoLog? {
   RedoLog { file, kept_pages, slots }
 }
 
+spec fn was_written(number: Int) -> Bool {
+  any io.File.write_at(_, at, bytes) returned _ {
+    at <= number * page_bytes and (number + 1) * page_bytes <= at + bytes.size
+  }
+}
+
 // Copies a committed log into the page file, and then removes it. If this is interrupted, it can
 // be done again from the start.
 pub fn RedoLog.replay(self, folder: Path, pages: io.File) {
-  // What it writes has just been read from the log, and goes where its first page belongs.
+  // What it writes has just been read from the log, and each page of it goes where it belongs.
   claim before io.File.write_at(_, at, bytes) {
-    last io.File.read_exact(@file, from, _) returned some(run)
+    last io.File.read_exact(@file, from, size) returned some(run)
       and run == bytes
-      and @slots.keys().get(from / page_bytes - 1) is some(number)
-      and at == number * page_bytes
+      and every i in 0..size / page_bytes {
+        @slots.keys().get(from / page_bytes - 1 + i) is some(number)
+          and at + i * page_bytes == number * page_bytes
+      }
+  }
+
+  // No page is left out.
+  claim before io.File.sync(_) {
+    every number in @slots.keys() { was_written(number) }
   }
 
   // The log is removed only after all the writes are synced.
@@ -127,6 +145,8 @@ pub fn RedoLog.replay(self, folder: Path, pages: io.File) {
   numbers = @slots.keys()
   var start = 0
   while start < numbers.size {
+    invariant every i in 0..start { was_written(numbers[i]) }
+
     count = run_length(numbers[start..].first_items(batch_pages))
     run = @file.read_exact((start + 1) * page_bytes, count * page_bytes)
       else fail damaged(start + 1)
@@ -143,6 +163,8 @@ pub fn RedoLog.replay(self, folder: Path, pages: io.File) {
 
 // Counts the numbers at the start that go up one by one.
 fn run_length(numbers: [Int]) -> Int {
+  claim 0 <= result <= numbers.size and every i in 0..result { numbers[i] == numbers[0] + i }
+
   for i, number in numbers {
     if number != numbers[0] + i { return i }
   }
