@@ -3,6 +3,7 @@
 // A topic falls once it has less support than its number, and that takes support from its neighbors
 // in the same level. So the search expands through just the topics that fall.
 import ./graph { Revision, Standing, Topic }
+import ./mirror { Mirror }
 import ./order
 import ./pager { Pager }
 
@@ -13,7 +14,7 @@ pub fn revise(edit pager: Pager, level: Size, ends: [Topic]) -> Revision {
     any graph.standing(_, topic) returned found { topic == expanded and found.core == level }
   }
 
-  claim before order.move(_, _, core, _) { core == level - 1 }
+  claim before order.move(_, _, _, core, _) { core == level - 1 }
 
   var falling = ends.filter(topic => is_short(graph.standing(edit pager, topic), level))
   var done = 0
@@ -50,6 +51,7 @@ fn demote(edit pager: Pager, topic: Topic, level: Size) -> List<Topic> {
   // The neighbors that still supported it are exactly those that will come after it.
   new_standing = Standing { ..old_standing, later: old_standing.support, support }
   graph.put_standing(edit pager, topic, new_standing)
-  order.move(edit pager, [topic], level - 1, :last)
+  var mirror = Mirror.new()
+  order.move(edit pager, edit mirror, [topic], level - 1, :last)
   short
 }

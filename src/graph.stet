@@ -102,3 +102,38 @@ pub fn each_standing(edit pager: Pager, visit: fn(Topic, Standing)) {
 fn standing_of(words: [Int; 4]) -> Standing {
   Standing { core: words[0], label: words[1], later: words[2], support: words[3] }
 }
+
+pub fn put_label(edit pager: Pager, core: Size, label: Int, topic: Topic) {
+  order_index.put(edit pager, [core, label], [topic])
+}
+
+pub fn delete_label(edit pager: Pager, core: Size, label: Int) {
+  order_index.remove(edit pager, [core, label])
+}
+
+// Returns the labels in `from..to` that are in use, with their topics.
+pub fn labeled(edit pager: Pager, core: Size, from: Int, to: Int) -> List<(Int, Topic)> {
+  var found = List<(Int, Topic)>()
+  order_index.scan(edit pager, [core, from], (key, value) => {
+    is_inside = key[0] == core and key[1] < to
+    if is_inside { found.push((key[1], value[0])) }
+    is_inside
+  })
+
+  found
+}
+
+pub fn last_label(edit pager: Pager, core: Size) -> Int? {
+  key = try order_index.last_before(edit pager, [core, Int.max_value()])
+  if key[0] == core { key[1] } else { none }
+}
+
+pub fn next_label(edit pager: Pager, core: Size, label: Int) -> Int? {
+  var found: Int? = none
+  order_index.scan(edit pager, [core, label + 1], (key, _) => {
+    if key[0] == core { found = key[1] }
+    false
+  })
+
+  found
+}

@@ -15,14 +15,15 @@ fn expect_order(edit pager: Pager, expected: [(Topic, Size)]) {
 }
 
 test "topics go first, last, after another, or away" {
+  var mirror = Mirror.new()
   with_graph((edit pager) => {
     expect highest_core(edit pager) == 0
-    move(edit pager, [1, 2], 1, :last)
-    move(edit pager, [3, 4], 1, :first)
-    move(edit pager, [5, 6], 1, :last)
-    move(edit pager, [3, 6], 1, :after(1))
-    move(edit pager, [4], 2, :first)
-    move(edit pager, [2], 0, :last)
+    move(edit pager, edit mirror, [1, 2], 1, :last)
+    move(edit pager, edit mirror, [3, 4], 1, :first)
+    move(edit pager, edit mirror, [5, 6], 1, :last)
+    move(edit pager, edit mirror, [3, 6], 1, :after(1))
+    move(edit pager, edit mirror, [4], 2, :first)
+    move(edit pager, edit mirror, [2], 0, :last)
     expect_order(edit pager, [(1, 1), (3, 1), (6, 1), (5, 1), (4, 2)])
     expect highest_core(edit pager) == 2
   })
@@ -31,8 +32,9 @@ test "topics go first, last, after another, or away" {
 test "the order survives gaps that run out again and again" {
   var rng = random.new(1), model: List<(Topic, Size)> = [(0, 1), (1, 1)]
   spot = each("same", "newest", "near the start")
+  var mirror = Mirror.new()
   with_graph((edit pager) => {
-    move(edit pager, [0, 1], 1, :first)
+    move(edit pager, edit mirror, [0, 1], 1, :first)
     for topic in 2..400 by 2 {
       at = match spot {
         "same" => 0
@@ -40,7 +42,7 @@ test "the order survives gaps that run out again and again" {
         else => rng.below(2)
       }
 
-      move(edit pager, [topic, topic + 1], 1, :after(model[at].0))
+      move(edit pager, edit mirror, [topic, topic + 1], 1, :after(model[at].0))
       model.insert(at + 1, (topic, 1))
       model.insert(at + 2, (topic + 1, 1))
     }
@@ -50,10 +52,11 @@ test "the order survives gaps that run out again and again" {
 }
 
 test "there's room at both ends when the lowest and highest labels are taken" {
+  var mirror = Mirror.new()
   with_graph((edit pager) => {
-    assign(edit pager, [1, 2], 1, 0, label_limit - 1)
-    move(edit pager, [3, 4], 1, :first)
-    move(edit pager, [5, 6], 1, :last)
+    assign(edit pager, edit mirror, [1, 2], 1, 0, label_limit - 1)
+    move(edit pager, edit mirror, [3, 4], 1, :first)
+    move(edit pager, edit mirror, [5, 6], 1, :last)
     expect_order(edit pager, [(3, 1), (4, 1), (1, 1), (2, 1), (5, 1), (6, 1)])
   })
 }

@@ -5,6 +5,7 @@
 // the new link can't have affected. A topic with too many later neighbors to be peeled in its turn
 // becomes a candidate. It's peeled after all if enough of them go, and otherwise it's promoted.
 import ./graph { Revision, Standing, Topic }
+import ./mirror { Mirror }
 import ./order
 import ./pager { Pager }
 
@@ -41,7 +42,7 @@ pub fn revise(edit pager: Pager, root: Topic, standing: Standing) -> Revision {
   claim before graph.neighbors(_, topic) { topic == root or was_found_at(topic, standing.core) }
 
   // A number stays as it is, or goes up to the next.
-  claim before order.move(_, _, core, _) { core == standing.core or core == standing.core + 1 }
+  claim before order.move(_, _, _, core, _) { core == standing.core or core == standing.core + 1 }
 
   var search = Search { level: standing.core }
   if standing.later > standing.core { search.reach(root, standing) }
@@ -138,6 +139,12 @@ fn Search.save(self, edit pager: Pager, promoted: [Topic]) {
     }
   }
 
-  for (topic, followers) in @delayed { order.move(edit pager, followers, @level, :after(topic)) }
-  order.move(edit pager, promoted, @level + 1, :first)
+  var mirror = Mirror.new()
+  for (topic, followers) in @delayed {
+    invariant not mirror.agrees
+
+    order.move(edit pager, edit mirror, followers, @level, :after(topic))
+  }
+
+  order.move(edit pager, edit mirror, promoted, @level + 1, :first)
 }

@@ -43,6 +43,47 @@ pub spec fn Standings.precedes(self, a: Topic, b: Topic) -> Bool {
   (@core(a), @label(a), a) < (@core(b), @label(b), b)
 }
 
+// Has a topic for each core number and label that's in use.
+pub spec data Index { rows: SpecMap<(Int, Int), Topic> }
+
+pub spec fn Index.has(self, core: Int, label: Int) -> Bool { @rows.has((core, label)) }
+
+pub spec fn Index.get(self, core: Int, label: Int) -> Topic? { @rows.get((core, label)) }
+
+// `found` is the highest label at this number.
+pub spec fn Index.is_last(self, core: Int, found: Int?) -> Bool {
+  (found is none or (found is some(last) and @has(core, last))) and every label: Int {
+    if @has(core, label) { found is some(last) and label <= last }
+  }
+}
+
+// `found` is the lowest label above `low` at this number.
+pub spec fn Index.is_next(self, core: Int, low: Int, found: Int?) -> Bool {
+  (found is none or (found is some(next) and @has(core, next) and next > low))
+    and every label: Int {
+      if @has(core, label) and label > low { found is some(next) and next <= label }
+    }
+}
+
+// `found` has this number's labels in `from..to`, in order, with their topics.
+pub spec fn Index.is_range(self, core: Int, from: Int, to: Int, found: [(Int, Topic)]) -> Bool {
+  (every row in found { from <= row.0 < to and @get(core, row.0) == row.1 })
+    and (every j in 0..found.size {
+      every i in 0..j { found[i].0 < found[j].0 }
+    })
+    and every label in from..to {
+      if @has(core, label) {
+        any row in found { row.0 == label }
+      }
+    }
+}
+
+pub spec fn are_distinct(topics: [Topic]) -> Bool {
+  every j in 0..topics.size {
+    every i in 0..j { topics[i] != topics[j] }
+  }
+}
+
 // Two lists that have no repeats give the same count, if the items that are counted are the same.
 pub proof fn same_count(xs: [Topic], f: fn(Topic) -> Bool, ys: [Topic], g: fn(Topic) -> Bool) {
   require every x: Topic {

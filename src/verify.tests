@@ -1,6 +1,7 @@
 import system { FakeDisk }
 import ./engine { Link }
 import ./fixtures { with_graph }
+import ./mirror { Mirror }
 import ./order
 
 with Fs, Disk, FileInfo, FileControl = FakeDisk.new()
@@ -56,7 +57,8 @@ test "bookkeeping that would mislead a later search is found" {
 test "a topic with more later neighbors than its number is found" {
   expect_found("topic 4 is too early in the order", (edit pager) => {
     _ = engine.add(edit pager, Link { a: 4, b: 5 })
-    order.move(edit pager, [4], 1, :first)
+    var mirror = Mirror.new()
+    order.move(edit pager, edit mirror, [4], 1, :first)
     edit_standing(edit pager, 4, (edit standing) => standing.later = 2)
   })
 }

@@ -1,0 +1,120 @@
+// Lets proofs follow an edit through the trees, which are only tested themselves.
+//
+// An edit makes each read and write through a Mirror, which holds the trees' rows as proof-only
+// values. A write changes those as it should change the tree, and a read notes whether the tree's
+// answer agrees with them. So a claim that starts `if mirror.agrees` holds whenever the trees give
+// back what was put in them. The claims are proved for any rows that a Mirror could start with, and
+// so for those that the trees really have. A Mirror costs nothing as the program runs.
+import ./graph { Standing, Topic }
+import ./pager { Pager }
+import ./snapshot { Index, Links, Standings }
+
+pub type Mirror {
+  pub readonly links: ProofOnly<Links>,
+  pub readonly standings: ProofOnly<Standings>,
+  pub readonly index: ProofOnly<Index>,
+  pub readonly agrees: ProofOnly<Bool>,
+  pub readonly listed: ProofOnly<List<Topic>>,  // the topics whose neighbors have been read
+}
+
+// The rows make no difference to what runs, so the program starts with none, and relies on nothing.
+pub fn Mirror.new() -> Mirror {
+  Mirror {
+    links: proof_only(Links { rows: SpecSet<(Topic, Topic)>() }),
+    standings: proof_only(Standings { rows: SpecMap<Topic, Standing>() }),
+    index: proof_only(Index { rows: SpecMap<(Int, Int), Topic>() }),
+    agrees: proof_only(false),
+    listed: proof_only([]),
+  }
+}
+
+pub inline fn Mirror.standing(edit self, edit pager: Pager, topic: Topic) -> Standing {
+  claim if succeeds { @agrees == (old @agrees and result == @standings.of(topic)) }
+  claim if succeeds { graph.standing(_, topic) returned result }
+
+  found = graph.standing(edit pager, topic)
+  @agrees = proof_only(@agrees and found == @standings.of(topic))
+  found
+}
+
+pub inline fn Mirror.put_standing(edit self, edit pager: Pager, topic: Topic, standing: Standing) {
+  claim if succeeds {
+    every other: Topic {
+      @standings.of(other) == if other == topic { standing } else { (old @standings).of(other) }
+    }
+  }
+
+  claim if succeeds { graph.put_standing(_, topic, standing) returned _ }
+
+  graph.put_standing(edit pager, topic, standing)
+  @standings = proof_only(Standings { rows: @standings.rows.with_entry(topic, standing) })
+}
+
+pub inline fn Mirror.delete_standing(edit self, edit pager: Pager, topic: Topic) {
+  claim if succeeds {
+    every other: Topic {
+      @standings.of(other) == if other == topic { Standing {} } else { (old @standings).of(other) }
+    }
+  }
+
+  claim if succeeds { graph.delete_standing(_, topic) returned _ }
+
+  graph.delete_standing(edit pager, topic)
+  @standings = proof_only(Standings { rows: @standings.rows.without(topic) })
+}
+
+pub inline fn Mirror.put_label(edit self, edit pager: Pager, core: Size, label: Int, topic: Topic) {
+  claim if succeeds {
+    identical(@index.rows, (old @index).rows.with_entry((core, label), topic))
+  }
+
+  claim if succeeds { graph.put_label(_, core, label, topic) returned _ }
+
+  graph.put_label(edit pager, core, label, topic)
+  @index = proof_only(Index { rows: @index.rows.with_entry((core, label), topic) })
+}
+
+pub inline fn Mirror.delete_label(edit self, edit pager: Pager, core: Size, label: Int) {
+  claim if succeeds {
+    identical(@index.rows, (old @index).rows.without((core, label)))
+  }
+
+  claim if succeeds { graph.delete_label(_, core, label) returned _ }
+
+  graph.delete_label(edit pager, core, label)
+  @index = proof_only(Index { rows: @index.rows.without((core, label)) })
+}
+
+pub inline fn Mirror.last_label(edit self, edit pager: Pager, core: Size) -> Int? {
+  claim if succeeds { @agrees == (old @agrees and @index.is_last(core, result)) }
+
+  found = graph.last_label(edit pager, core)
+  @agrees = proof_only(@agrees and @index.is_last(core, found))
+  found
+}
+
+pub inline fn Mirror.next_label(edit self, edit pager: Pager, core: Size, label: Int) -> Int? {
+  claim if succeeds {
+    @agrees == (old @agrees and @index.is_next(core, label, result))
+  }
+
+  found = graph.next_label(edit pager, core, label)
+  @agrees = proof_only(@agrees and @index.is_next(core, label, found))
+  found
+}
+
+pub inline fn Mirror.labeled(
+  edit self,
+  edit pager: Pager,
+  core: Size,
+  from: Int,
+  to: Int,
+) -> List<(Int, Topic)> {
+  claim if succeeds {
+    @agrees == (old @agrees and @index.is_range(core, from, to, result))
+  }
+
+  found = graph.labeled(edit pager, core, from, to)
+  @agrees = proof_only(@agrees and @index.is_range(core, from, to, found))
+  found
+}
