@@ -6,6 +6,7 @@
 // - `later <= core`, so in any group, the earliest member has no more links than its number.
 import ./btree { Tree }
 import ./pager { Pager }
+import ./snapshot { Standings, are_distinct }
 
 pub type Topic = Int where it >= 0
 
@@ -22,6 +23,15 @@ pub data Revision {
   level: Size,            // the lower core number of the link's two ends, before the edit
   expanded: List<Topic>,  // the topics whose neighbor lists it read
   changed: List<Topic>,   // those whose number went up or down from `level`
+}
+
+// The search expanded only through topics of its level, and each at most once. The topics that it
+// reports are listed once each, were in the level, and moved by `step`. No other number changed.
+pub spec fn Revision.describes(self, was: Standings, now: Standings, step: Int) -> Bool {
+  are_distinct(@expanded) and are_distinct(@changed) and every topic: Topic {
+    (not (@expanded.has(topic) or @changed.has(topic)) or was.core(topic) == @level)
+      and now.core(topic) == was.core(topic) + if @changed.has(topic) { step } else { 0 }
+  }
 }
 
 pub const links = Tree<2, 0> { root: 1 }        // [topic, neighbor], with a row for each direction

@@ -28,6 +28,35 @@ pub fn Mirror.new() -> Mirror {
   }
 }
 
+pub inline fn Mirror.has_link(edit self, edit pager: Pager, a: Topic, b: Topic) -> Bool {
+  claim if succeeds { @agrees == (old @agrees and result == @links.has(a, b)) }
+
+  found = graph.has_link(edit pager, a, b)
+  @agrees = proof_only(@agrees and found == @links.has(a, b))
+  found
+}
+
+pub inline fn Mirror.delete_link(edit self, edit pager: Pager, a: Topic, b: Topic) {
+  claim if succeeds { @links.are_set(old @links, a, b, false) }
+  claim if succeeds { graph.delete_link(_, a, b) returned _ }
+
+  graph.delete_link(edit pager, a, b)
+  @links = proof_only(Links { rows: @links.rows.without((a, b)).without((b, a)) })
+}
+
+pub inline fn Mirror.neighbors(edit self, edit pager: Pager, topic: Topic) -> List<Topic> {
+  claim if succeeds {
+    @agrees == (old @agrees and @links.are_listed(topic, result))
+  }
+
+  claim @listed == old @listed + [topic]
+
+  @listed = proof_only(@listed + [topic])
+  found = graph.neighbors(edit pager, topic)
+  @agrees = proof_only(@agrees and @links.are_listed(topic, found))
+  found
+}
+
 pub inline fn Mirror.standing(edit self, edit pager: Pager, topic: Topic) -> Standing {
   claim if succeeds { @agrees == (old @agrees and result == @standings.of(topic)) }
   claim if succeeds { graph.standing(_, topic) returned result }

@@ -23,6 +23,19 @@ spec fn far_ends(rows: [(Topic, Topic)], topic: Topic) -> [Topic] {
   far_ends(rows[..rows.size - 1], topic) + if from == topic { [to] } else { [] }
 }
 
+// `found` has each of the topic's neighbors once, in any order.
+pub spec fn Links.are_listed(self, topic: Topic, found: [Topic]) -> Bool {
+  every other: Topic { found.count_of(other) == Int(@has(topic, other)) }
+}
+
+// These are the links that there were, with or without the one between a and b.
+pub spec fn Links.are_set(self, was: Links, a: Topic, b: Topic, is_linked: Bool) -> Bool {
+  every from: Topic, to: Topic {
+    @has(from, to)
+      == if (from, to) == (a, b) or (from, to) == (b, a) { is_linked } else { was.has(from, to) }
+  }
+}
+
 // Each link is listed at both of its ends, which are different topics.
 pub spec fn Links.are_mutual(self) -> Bool {
   every a: Topic, b: Topic {
@@ -93,4 +106,55 @@ pub proof fn same_count(xs: [Topic], f: fn(Topic) -> Bool, ys: [Topic], g: fn(To
   claim xs.count(f) == ys.count(g)
 
   prove is_permutation(xs.filter(f), ys.filter(g))
+}
+
+// If two tests agree on all of a topic's neighbors but one, their counts differ by just that one.
+pub proof fn Links.count_differs(
+  self,
+  topic: Topic,
+  odd: Topic,
+  f: fn(Topic) -> Bool,
+  g: fn(Topic) -> Bool,
+) {
+  require every other: Topic {
+    if @has(topic, other) and other != odd { f(other) == g(other) }
+  }
+
+  claim @of(topic).count(f) - Int(@has(topic, odd) and f(odd))
+    == @of(topic).count(g) - Int(@has(topic, odd) and g(odd))
+
+  count_apart(@of(topic), odd, f)
+  count_apart(@of(topic), odd, g)
+  count_same(@of(topic), other => other != odd and f(other), other => other != odd and g(other))
+}
+
+// A link that's added or removed changes a count of a topic's neighbors by just its far end.
+pub proof fn Links.count_after_set(
+  self,
+  was: Links,
+  a: Topic,
+  b: Topic,
+  topic: Topic,
+  f: fn(Topic) -> Bool,
+) {
+  require was.are_mutual(), a != b, @are_set(was, a, b, not was.has(a, b))
+  claim @of(topic).count(f)
+    == was.of(topic).count(f)
+      + (if was.has(a, b) { -1 } else { 1 }) * Int((topic == a and f(b)) or (topic == b and f(a)))
+
+  odd = if topic == a { b } else { a }
+  count_apart(@of(topic), odd, f)
+  count_apart(was.of(topic), odd, f)
+  same_count(
+    @of(topic),
+    other => other != odd and f(other),
+    was.of(topic),
+    other => other != odd and f(other),
+  )
+}
+
+proof fn count_apart(topics: [Topic], odd: Topic, f: fn(Topic) -> Bool) {
+  claim topics.count(f)
+    == topics.count(other => other != odd and f(other))
+      + if f(odd) { topics.count_of(odd) } else { 0 }
 }
