@@ -17,11 +17,44 @@ pub spec fn is_sound(mirror: Mirror) -> Bool {
 
 // Returns none if the link is there already.
 pub fn add(edit pager: Pager, link: Link) -> Revision? {
-  if graph.has_link(edit pager, link.a, link.b) { return none }
-  graph.put_link(edit pager, link.a, link.b)
   var mirror = Mirror.new()
+  add_link(edit pager, edit mirror, link)
+}
+
+pub fn add_link(edit pager: Pager, edit mirror: Mirror, link: Link) -> Revision? {
+  proved require if mirror.agrees { is_sound(mirror) }
+
+  // Rule 1: every number is right, and the next edit can rely on all that this one did.
+  claim if succeeds and mirror.agrees {
+    are_right(mirror.links, mirror.standings) and is_sound(mirror)
+  }
+
+  // Rules 2 and 3.
+  claim if succeeds and mirror.agrees {
+    is_edited(old mirror, mirror, link, result, is_added: true)
+  }
+
+  if mirror.has_link(edit pager, link.a, link.b) {
+    proof if mirror.agrees {
+      cores.sound_numbers_are_right(mirror.links, mirror.standings)
+    }
+
+    return none
+  }
+
+  spec was = mirror
+  mirror.put_link(edit pager, link.a, link.b)
   earlier = recount(edit pager, edit mirror, link, 1)
-  promotion.revise(edit pager, earlier.topic, earlier.standing)
+  proof if mirror.agrees {
+    link_is_counted(was.links, mirror.links, was.standings, mirror.standings, link, 1)
+  }
+
+  revision = promotion.revise(edit pager, edit mirror, earlier.topic, earlier.standing)
+  proof if mirror.agrees {
+    cores.sound_numbers_are_right(mirror.links, mirror.standings)
+  }
+
+  revision
 }
 
 // Returns none if there's no such link.

@@ -36,6 +36,14 @@ pub inline fn Mirror.has_link(edit self, edit pager: Pager, a: Topic, b: Topic) 
   found
 }
 
+pub inline fn Mirror.put_link(edit self, edit pager: Pager, a: Topic, b: Topic) {
+  claim if succeeds { @links.are_set(old @links, a, b, true) }
+  claim if succeeds { graph.put_link(_, a, b) returned _ }
+
+  graph.put_link(edit pager, a, b)
+  @links = proof_only(Links { rows: @links.rows.with_key((a, b)).with_key((b, a)) })
+}
+
 pub inline fn Mirror.delete_link(edit self, edit pager: Pager, a: Topic, b: Topic) {
   claim if succeeds { @links.are_set(old @links, a, b, false) }
   claim if succeeds { graph.delete_link(_, a, b) returned _ }
