@@ -15,14 +15,27 @@ pub spec fn is_sound(mirror: Mirror) -> Bool {
   are_sound(mirror.links, mirror.standings) and is_indexed(mirror.standings, mirror.index, [])
 }
 
+pub proof fn empty_is_sound(mirror: Mirror) {
+  require mirror.links.rows.is_empty(),
+    mirror.standings.rows.is_empty(),
+    mirror.index.rows.is_empty()
+  claim is_sound(mirror)
+
+  prove every topic: Topic { mirror.links.of(topic).size == 0 } by {
+    if mirror.links.of(topic).size > 0 { prove mirror.links.has(topic, mirror.links.of(topic)[0]) }
+  }
+}
+
 // Returns none if the link is there already.
 pub fn add(edit pager: Pager, link: Link) -> Revision? {
   var mirror = Mirror.new()
+  proof empty_is_sound(mirror)
   add_link(edit pager, edit mirror, link)
 }
 
 pub fn add_link(edit pager: Pager, edit mirror: Mirror, link: Link) -> Revision? {
   proved require if mirror.agrees { is_sound(mirror) }
+  claim never uses Mirror.new
 
   // Rule 1: every number is right, and the next edit can rely on all that this one did.
   claim if succeeds and mirror.agrees {
@@ -60,11 +73,13 @@ pub fn add_link(edit pager: Pager, edit mirror: Mirror, link: Link) -> Revision?
 // Returns none if there's no such link.
 pub fn remove(edit pager: Pager, link: Link) -> Revision? {
   var mirror = Mirror.new()
+  proof empty_is_sound(mirror)
   remove_link(edit pager, edit mirror, link)
 }
 
 pub fn remove_link(edit pager: Pager, edit mirror: Mirror, link: Link) -> Revision? {
   proved require if mirror.agrees { is_sound(mirror) }
+  claim never uses Mirror.new
 
   // Rule 1: every number is right, and the next edit can rely on all that this one did.
   claim if succeeds and mirror.agrees {

@@ -1,5 +1,7 @@
+import random
 import system { FakeDisk }
 import ./fixtures { with_graph }
+import ./pager { Database }
 
 with Fs, Disk, FileInfo, FileControl = FakeDisk.new()
 
@@ -33,4 +35,86 @@ test "a standing reads back, and a topic without one has the number 0" {
     each_standing(edit pager, (topic, found) => all.push((topic, found)))
     expect all == [(7, saved)]
   })
+}
+
+// What the three trees should hold.
+data Rows {
+  links: Set<(Topic, Topic)> = Set(),
+  standings: Map<Topic, Standing> = Map(),
+  labels: Map<(Int, Int), Topic> = Map(),
+}
+
+const topic_count = 300
+
+// Makes one write, to both the trees and the rows.
+fn write_any(edit pager: Pager, edit rows: Rows, edit rng: random.Rng, is_put: Bool) {
+  (a, b) = (rng.below(8), 8 + rng.below(topic_count - 8))
+  (core, label) = (1 + rng.below(3), rng.below(300))
+  match (rng.below(3), is_put) {
+    (0, true) => {
+      put_link(edit pager, a, b)
+      rows.links.extend([(a, b), (b, a)])
+    }
+    (0, false) => {
+      delete_link(edit pager, a, b)
+      for row in [(a, b), (b, a)] { rows.links.swap_remove(row) }
+    }
+    (1, true) => {
+      rows.standings[b] = Standing { core, label, later: a, support: b }
+      put_standing(edit pager, b, rows.standings[b])
+    }
+    (1, false) => {
+      delete_standing(edit pager, b)
+      rows.standings.swap_remove(b)
+    }
+    (_, true) => {
+      put_label(edit pager, core, label, b)
+      rows.labels[(core, label)] = b
+    }
+    (_, false) => {
+      delete_label(edit pager, core, label)
+      rows.labels.swap_remove((core, label))
+    }
+  }
+}
+
+fn expect_rows(edit pager: Pager, rows: Rows) {
+  for topic in 0..topic_count {
+    others = List.filled_by(topic_count, other => Topic(other))
+    expect neighbors(edit pager, topic) == others.filter(other => rows.links.has((topic, other)))
+    expect has_link(edit pager, topic % 8, topic) == rows.links.has((topic % 8, topic))
+    expect standing(edit pager, topic) == (rows.standings.get(topic) else Standing {})
+  }
+
+  for core in 0..=4 {
+    all = rows.labels
+      .filter_map((key, topic) => if key.0 == core { (key.1, topic) } else { none })
+      .sorted()
+    expect last_label(edit pager, core) == all.last()?.0
+    for low in -1..=300 by 7 {
+      expect next_label(edit pager, core, low) == all.first_where(row => row.0 > low)?.0
+      expect labeled(edit pager, core, low, low + 99) == all.filter(row => low <= row.0 < low + 99)
+    }
+  }
+}
+
+// The proofs of the edits take this for granted, as `Mirror.agrees`.
+test "the trees give back what was put in them, as they grow and shrink across commits" {
+  var rng = random.new(each(1, 2)), rows = Rows {}
+  database = Database { folder: "db", cache_pages: 8 }
+  expect create("db")
+  for (put_percent, writes) in [(90, 2500), (50, 500), (2, 5000), (70, 500)] {
+    pager.change(database, (edit pages) => {
+      for _ in 0..writes {
+        write_any(edit pages, edit rows, edit rng, rng.below(100) < put_percent)
+      }
+    })
+
+    pager.read(database, (edit pages) => {
+      expect_rows(edit pages, rows)
+      expect pages.page_count > 12
+      used = checked_pages(edit pages) + pages.own_pages()
+      expect used.sorted() == List.filled_by(pages.page_count, number => Int(number))
+    })
+  }
 }

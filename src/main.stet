@@ -2,9 +2,12 @@
 import cli
 import io
 import system
+import ./btree
 import ./commands
 import ./edits { Edit, Problem, link }
+import ./engine
 import ./graph { Topic }
+import ./mirror
 import ./page { Damaged }
 import ./pager { CachePages, Database, NoDatabase }
 import ./redo_log
@@ -26,6 +29,23 @@ claim never uses files except [
 claim before redo_log.RedoLog.replay(_, _, _) {
   redo_log.Draft.commit returned _ or redo_log.open_committed returned some(_)
 }
+
+// Only the two edits change a tree, and nothing goes around the Mirror that their proofs follow.
+claim never uses btree.Tree.put except [
+  mirror.Mirror.put_link,
+  mirror.Mirror.put_standing,
+  mirror.Mirror.put_label,
+]
+
+claim never uses btree.Tree.remove except [
+  mirror.Mirror.delete_link,
+  mirror.Mirror.delete_standing,
+  mirror.Mirror.delete_label,
+]
+
+claim never uses graph.neighbors except [mirror.Mirror.neighbors, commands.neighbors]
+claim never uses btree.Tree.put except [engine.add_link, engine.remove_link]
+claim never uses btree.Tree.remove except [engine.add_link, engine.remove_link]
 
 // Keeps a graph of linked topics in the folder DB, with each topic's core number.
 data Options {

@@ -17,19 +17,25 @@ pub type Mirror {
   pub readonly listed: ProofOnly<List<Topic>>,  // the topics whose neighbors have been read
 }
 
-// The rows make no difference to what runs, so the program starts with none, and relies on nothing.
+// The rows make no difference to what runs, so the program starts each edit with none.
 pub fn Mirror.new() -> Mirror {
+  claim result.agrees
+    and result.links.rows.is_empty()
+    and result.standings.rows.is_empty()
+    and result.index.rows.is_empty()
+
   Mirror {
     links: proof_only(Links { rows: SpecSet<(Topic, Topic)>() }),
     standings: proof_only(Standings { rows: SpecMap<Topic, Standing>() }),
     index: proof_only(Index { rows: SpecMap<(Int, Int), Topic>() }),
-    agrees: proof_only(false),
+    agrees: proof_only(true),
     listed: proof_only([]),
   }
 }
 
 pub inline fn Mirror.has_link(edit self, edit pager: Pager, a: Topic, b: Topic) -> Bool {
   claim if succeeds { @agrees == (old @agrees and result == @links.has(a, b)) }
+  claim if succeeds { graph.has_link(_, a, b) returned result }
 
   found = graph.has_link(edit pager, a, b)
   @agrees = proof_only(@agrees and found == @links.has(a, b))
@@ -56,6 +62,8 @@ pub inline fn Mirror.neighbors(edit self, edit pager: Pager, topic: Topic) -> Li
   claim if succeeds {
     @agrees == (old @agrees and @links.are_listed(topic, result))
   }
+
+  claim if succeeds { graph.neighbors(_, topic) returned result }
 
   claim @listed == old @listed + [topic]
 
@@ -124,6 +132,7 @@ pub inline fn Mirror.delete_label(edit self, edit pager: Pager, core: Size, labe
 
 pub inline fn Mirror.last_label(edit self, edit pager: Pager, core: Size) -> Int? {
   claim if succeeds { @agrees == (old @agrees and @index.is_last(core, result)) }
+  claim if succeeds { graph.last_label(_, core) returned result }
 
   found = graph.last_label(edit pager, core)
   @agrees = proof_only(@agrees and @index.is_last(core, found))
@@ -134,6 +143,8 @@ pub inline fn Mirror.next_label(edit self, edit pager: Pager, core: Size, label:
   claim if succeeds {
     @agrees == (old @agrees and @index.is_next(core, label, result))
   }
+
+  claim if succeeds { graph.next_label(_, core, label) returned result }
 
   found = graph.next_label(edit pager, core, label)
   @agrees = proof_only(@agrees and @index.is_next(core, label, found))
@@ -150,6 +161,8 @@ pub inline fn Mirror.labeled(
   claim if succeeds {
     @agrees == (old @agrees and @index.is_range(core, from, to, result))
   }
+
+  claim if succeeds { graph.labeled(_, core, from, to) returned result }
 
   found = graph.labeled(edit pager, core, from, to)
   @agrees = proof_only(@agrees and @index.is_range(core, from, to, found))
