@@ -9,7 +9,7 @@ import ./pager { Pager }
 import ./snapshot { Index, Standings, are_distinct }
 
 const label_bits = 62
-const label_limit = 1 << label_bits
+pub const label_limit = 1 << label_bits
 
 // No new gap is wider than this, so that moves to either end don't use up the labels.
 const widest_gap = 1 << 20

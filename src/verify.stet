@@ -1,5 +1,6 @@
 // Checks a whole database against a full recalculation. It holds the graph in memory.
 import ./graph { Standing, Topic }
+import ./order { label_limit }
 import ./page { Damaged }
 import ./pager { Pager }
 import ./recalculation
@@ -98,6 +99,8 @@ fn check_counts(standings: Map<Topic, Standing>, at: Size, others: [Size]) {
   }
 
   if later > standing.core { fail wrong(topic, "is too early in the order") }
+  if others.is_empty() { fail wrong(topic, "is stored, but has no links") }
+  if not 0 <= standing.label < label_limit { fail wrong(topic, "has a label that's out of range") }
 }
 
 fn check_order(edit pager: Pager, standings: Map<Topic, Standing>) {

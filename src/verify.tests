@@ -87,3 +87,17 @@ test "a page that's in two trees is found" {
     pager.body_to_edit(graph.order_index.root)[..5].copy_from([1, 1, 0, 0, graph.links.root])
   })
 }
+
+test "a topic without links, or with a label that leaves no room, is found" {
+  expect_found("topic 9 is stored, but has no links", (edit pager) => {
+    graph.put_standing(edit pager, 9, Standing {})
+    graph.put_label(edit pager, 0, 0, 9)
+  })
+
+  label = each(-1, label_limit)
+  expect_found("topic 4 has a label that's out of range", (edit pager) => {
+    graph.delete_label(edit pager, 1, graph.standing(edit pager, 4).label)
+    graph.put_label(edit pager, 1, label, 4)
+    edit_standing(edit pager, 4, (edit standing) => standing.label = label)
+  })
+}
