@@ -118,18 +118,6 @@ pub fn revise(edit pager: Pager, edit mirror: Mirror, root: Topic, standing: Sta
   Revision { level: search.level, expanded: search.expanded, changed: promoted }
 }
 
-spec fn Search.is_between_turns(self) -> Bool {
-  @state().is_kept() and @state().is_settled() and @is_queued(none) and @has_moves(none)
-}
-
-spec fn Search.is_turn_of(self, topic: Topic) -> Bool {
-  @state().is_kept()
-    and @state().is_settled()
-    and @is_queued(topic)
-    and @has_moves(none)
-    and @state().is_next(topic)
-}
-
 fn Search.next_topic(edit self, agrees: ProofOnly<Bool>) -> Topic {
   proved require if agrees { @is_between_turns() }
   claim if agrees { @is_turn_of(result) }
@@ -331,16 +319,6 @@ fn Search.release(edit self, topic: Topic, edit peeling: List<Topic>) {
   }
 }
 
-spec fn State.is_newly_short(self, before: State, topic: Topic) -> Bool {
-  @is_candidate(topic) and @visit(topic).left <= @level < before.visit(topic).left
-}
-
-spec fn is_in_place(was: Standings, now: Standings) -> Bool {
-  every topic: Topic {
-    now.core(topic) == was.core(topic) and now.label(topic) == was.label(topic)
-  }
-}
-
 // The counts go first, because a move can change the labels that the visits remember.
 fn Search.save_counts(self, edit pager: Pager, edit mirror: Mirror) {
   spec state = @state()
@@ -419,19 +397,6 @@ fn add_support(edit pager: Pager, edit mirror: Mirror, topics: [Topic]) {
 
     standing = mirror.standing(edit pager, topic)
     mirror.put_standing(edit pager, topic, Standing { ..standing, support: standing.support + 1 })
-  }
-}
-
-spec fn is_supported(was: Standings, now: Standings, topics: [Topic]) -> Bool {
-  is_in_place(was, now) and every topic: Topic {
-    now.of(topic).later == was.of(topic).later
-      and now.of(topic).support == was.of(topic).support + topics.count_of(topic)
-  }
-}
-
-spec fn has_same_counts(was: Standings, now: Standings) -> Bool {
-  every topic: Topic {
-    now.of(topic).later == was.of(topic).later and now.of(topic).support == was.of(topic).support
   }
 }
 

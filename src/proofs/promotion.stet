@@ -187,6 +187,18 @@ spec fn Search.has_moves(self, current: Topic?) -> Bool {
     }
 }
 
+spec fn Search.is_between_turns(self) -> Bool {
+  @state().is_kept() and @state().is_settled() and @is_queued(none) and @has_moves(none)
+}
+
+spec fn Search.is_turn_of(self, topic: Topic) -> Bool {
+  @state().is_kept()
+    and @state().is_settled()
+    and @is_queued(topic)
+    and @has_moves(none)
+    and @state().is_next(topic)
+}
+
 // These are the visits once `topic` has told the neighbors in `told` that it's a candidate.
 spec fn State.has_told(self, before: State, topic: Topic, told: [Topic]) -> Bool {
   every other: Topic {
@@ -291,6 +303,10 @@ spec fn State.has_released(self, before: State, topic: Topic, told: [Topic]) -> 
   }
 }
 
+spec fn State.is_newly_short(self, before: State, topic: Topic) -> Bool {
+  @is_candidate(topic) and @visit(topic).left <= @level < before.visit(topic).left
+}
+
 // `topic` may be peeled now, as this step of `first`'s turn.
 spec fn State.may_peel(self, topic: Topic, first: Topic, step: Int) -> Bool {
   @visit(topic).left <= @level
@@ -376,6 +392,25 @@ proof fn peeling_keeps(before: State, after: State, topic: Topic, first: Topic, 
         other => after.remains_for(each, other),
       )
     }
+  }
+}
+
+spec fn is_in_place(was: Standings, now: Standings) -> Bool {
+  every topic: Topic {
+    now.core(topic) == was.core(topic) and now.label(topic) == was.label(topic)
+  }
+}
+
+spec fn is_supported(was: Standings, now: Standings, topics: [Topic]) -> Bool {
+  is_in_place(was, now) and every topic: Topic {
+    now.of(topic).later == was.of(topic).later
+      and now.of(topic).support == was.of(topic).support + topics.count_of(topic)
+  }
+}
+
+spec fn has_same_counts(was: Standings, now: Standings) -> Bool {
+  every topic: Topic {
+    now.of(topic).later == was.of(topic).later and now.of(topic).support == was.of(topic).support
   }
 }
 
