@@ -83,8 +83,6 @@ proof fn is_reached(links: Links, standings: Standings, topic: Topic) {
     prove is_counted(links, standings, member)
     prove support_at(links, standings, member, k) >= k
   }
-
-  prove belongs(topic, group, k, links)
 }
 
 // A group's earliest member has all its links inside the group to later topics.

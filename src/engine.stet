@@ -20,10 +20,6 @@ pub proof fn empty_is_sound(mirror: Mirror) {
     mirror.standings.rows.is_empty(),
     mirror.index.rows.is_empty()
   claim is_sound(mirror)
-
-  prove every topic: Topic { mirror.links.of(topic).size == 0 } by {
-    if mirror.links.of(topic).size > 0 { prove mirror.links.has(topic, mirror.links.of(topic)[0]) }
-  }
 }
 
 // Returns none if the link is there already.
@@ -63,6 +59,8 @@ pub fn add_link(edit pager: Pager, edit mirror: Mirror, link: Link) -> Revision?
   }
 
   revision = promotion.revise(edit pager, edit mirror, earlier.topic, earlier.standing)
+
+  // The search restored the counts, and those show that the numbers are right.
   proof if mirror.agrees {
     cores.sound_numbers_are_right(mirror.links, mirror.standings)
   }
@@ -104,16 +102,15 @@ pub fn remove_link(edit pager: Pager, edit mirror: Mirror, link: Link) -> Revisi
   earlier = recount(edit pager, edit mirror, link, -1)
   proof if mirror.agrees {
     link_is_counted(was.links, mirror.links, was.standings, mirror.standings, link, -1)
-    prove is_counted(mirror.links, mirror.standings, earlier.topic)
     prove every topic: Topic {
       support_at(mirror.links, mirror.standings, topic, mirror.standings.core(topic) - 1)
         >= mirror.standings.of(topic).support
-    } by {
-      prove is_counted(mirror.links, mirror.standings, topic)
     }
   }
 
   revision = demotion.revise(edit pager, edit mirror, earlier.standing.core, [link.a, link.b])
+
+  // The search restored the counts, and those show that the numbers are right.
   proof if mirror.agrees {
     cores.sound_numbers_are_right(mirror.links, mirror.standings)
   }

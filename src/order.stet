@@ -126,6 +126,7 @@ pub fn move(edit pager: Pager, edit mirror: Mirror, topics: [Topic], core: Size,
     :after(topic) => some(mirror.standing(edit pager, topic).label)
   }
 
+  // Those that come before the place are just those with a label up to this one.
   prove if mirror.agrees {
     every other: Topic {
       if not topics.has(other) and was.core(other) == core {
@@ -165,6 +166,7 @@ fn insert(edit pager: Pager, edit mirror: Mirror, topics: [Topic], core: Size, p
     (none, none) => (label_limit - step * topics.size) / 2
   }
 
+  // The new labels all fit in the gap.
   prove if mirror.agrees {
     step > 0 and low < start and start + (topics.size - 1) * step < (high else label_limit)
   }
@@ -278,14 +280,6 @@ fn relabel(
   assign(edit pager, edit mirror, all, core, start + step / 2, step)
   spec now = mirror.standings
   prove every other: Topic { all.has(other) == (topics.has(other) or others.has(other)) }
-  prove if mirror.agrees {
-    every other in all { start <= now.label(other) < start + size }
-  }
-
-  prove every i, topic in topics { all[split + i] == topic }
-  prove every i, other in others {
-    all[if i < split { i } else { i + topics.size }] == other
-  }
 
   prove if mirror.agrees {
     every j in 0..others.size {

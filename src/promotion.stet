@@ -375,12 +375,6 @@ fn Search.save_support(self, edit pager: Pager, edit mirror: Mirror, promoted: [
         and state.has_saved_counts(mirror.standings, promoted[..done])
     }
 
-    prove if mirror.agrees {
-      every other: Topic {
-        state.visit(topic).above.count_of(other) == Int(state.is_above(topic, other))
-      }
-    }
-
     add_support(edit pager, edit mirror, @visits[topic].above)
   }
 }

@@ -145,8 +145,6 @@ pub fn RedoLog.replay(self, folder: Path, pages: io.File) {
   numbers = @slots.keys()
   var start = 0
   while start < numbers.size {
-    invariant every i in 0..start { was_written(numbers[i]) }
-
     count = run_length(numbers[start..].first_items(batch_pages))
     run = @file.read_exact((start + 1) * page_bytes, count * page_bytes)
       else fail damaged(start + 1)

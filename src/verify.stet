@@ -57,8 +57,6 @@ fn check_uses(used: [Int], page_count: Int) {
   }
 
   for number in 0..page_count {
-    invariant every other in 0..number { seen.has(other) }
-
     if not seen.has(number) {
       fail Damaged { what: "page {number} is neither in use nor free" }
     }

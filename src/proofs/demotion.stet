@@ -37,7 +37,6 @@ proof fn fall_is_counted(links: Links, was: Standings, now: Standings, topic: To
   prove every other: Topic {
     if level == 1 { not links.has(topic, other) }
   } by {
-    prove is_counted(links, was, other) and is_counted(links, was, topic)
     count_range(links.of(other), far => was.precedes(other, far))
     count_range(links.of(topic), far => was.core(far) >= level)
   }
@@ -46,7 +45,6 @@ proof fn fall_is_counted(links: Links, was: Standings, now: Standings, topic: To
     support_at(links, now, other, level - 1) == support_at(links, was, other, level - 1)
   }
 
-  prove is_counted(links, was, topic)
   prove is_counted(links, now, topic) by {
     count_same(links.of(topic), far => now.precedes(topic, far), far => was.core(far) >= level)
     if level == 1 { prove links.of(topic).size == 0 }
@@ -57,7 +55,6 @@ proof fn fall_is_counted(links: Links, was: Standings, now: Standings, topic: To
   } by {
     core = was.core(other)
     prove is_counted(links, was, other)
-    prove links.has(other, topic) == links.has(topic, other)
     prove now.of(other).later == later_of(links, now, other) by {
       links.count_differs(
         other,

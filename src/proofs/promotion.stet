@@ -359,7 +359,6 @@ proof fn peeling_keeps(before: State, after: State, topic: Topic, first: Topic, 
   prove every each: Topic {
     if after.visits.has(each) { after.has_right_count(each) }
   } by {
-    prove before.has_right_count(each)
     if each == topic {
       prove every other: Topic {
         if links.has(topic, other) {
@@ -477,11 +476,6 @@ proof fn saving_is_sound(state: State, now: Standings, promoted: [Topic]) {
       and now.of(topic).later <= now.core(topic)
   } by {
     later_is_right(state, topic)
-    count_same(
-      state.links.of(topic),
-      other => now.precedes(topic, other),
-      other => state.ends_before(topic, other),
-    )
   }
 
   prove every topic: Topic {
@@ -501,7 +495,6 @@ proof fn later_is_right(state: State, topic: Topic) {
   (neighbors, was) = (state.links.of(topic), state.was)
   prove is_counted(state.links, was, topic)
   if state.is_candidate(topic) {
-    prove state.has_right_count(topic)
     same_count(
       state.visit(topic).behind,
       other => state.is_candidate(other),
@@ -523,7 +516,6 @@ proof fn later_is_right(state: State, topic: Topic) {
   }
 
   if state.is_peeled(topic) {
-    prove state.has_right_count(topic)
     count_same(
       neighbors,
       other => state.outlasts(topic, other),
