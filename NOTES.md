@@ -25,6 +25,7 @@ SPEC.md leaves these open. Each says what the program does meanwhile.
 - Lists are in increasing order of topic. `top` puts higher numbers first, and never lists a topic without links.
 - `apply` counts a topic once for each edit that promotes, demotes or searches it.
 - The page file never shrinks. Pages that removals free are used again.
-- A page is out of date if its checksum isn't the one that the header, or a page that the header leads to, records for it. So all that a command reads is from one commit. If a disk loses the header's write too, a command that meets no newer page works from the earlier commit. `verify` reports that, unless every write of the later commit to the pages that it reads was lost.
+- A page is out of date, as after a lost write, if its checksum isn't the one in the record that the header leads to. So all that a command reads is from one commit.
+- If the disk loses a commit's write of the header, it's that commit's other pages that are reported. A command that reads none of them works from the commit before. So does `verify`, if the writes to all the pages that were already there are lost too, since that looks just like an older backup.
 - A database from before those records (format 1) still works. Its first edit makes it format 2, which older builds refuse, and each page is recorded from its next write on.
 - Damage is reported, and not repaired. A backup is a copy of the whole folder, made while no edit is running.

@@ -37,7 +37,7 @@ Build it with `stet build -o knit`. A database is a folder, and a topic is a who
 | `core DB TOPIC...` | Prints each topic with its number |
 | `neighbors DB TOPIC` | Prints the topics that it's linked to |
 | `top DB [--min K]` | Prints the topics with the highest number, or all those with at least K |
-| `verify DB` | Checks every page, and compares every number with a full recalculation |
+| `verify DB` | Checks that every page is intact, up to date and has one use, and compares every number with a full recalculation |
 
 `--cache-pages N` sets how many 4 KB pages stay in memory (32,768 by default). The exit code is 1 if
 a file can't be read or written, 2 for a bad request, 3 for a damaged database, and 4 if the command
@@ -56,6 +56,10 @@ The modules in src/, from the bottom up:
 - **promotion, demotion, engine:** the local searches, and the edits that start them.
 - **recalculation, verify:** the full recalculation, which edits never use.
 
+Three more modules are only for the proofs, and cost nothing as it runs. **snapshot** has the trees'
+rows as values, **mirror** follows an edit's reads and writes in those, and **cores** defines a core
+number. The searches' lemmas are in src/proofs/.
+
 On a graph of 200,000 topics and a million links, with a few very popular topics, the file is 66 MB.
 One edit took 2 ms, `verify` 0.5 s, and loading all the links 16 s and 100 MB of memory. Links drawn
 evenly at random are the hard case: searches grow long just before a new core forms, and loading a
@@ -64,23 +68,46 @@ or `verify` holds in memory, nor the record of checksums, which is at most 4 KB 
 
 ## What's proved, and what isn't
 
-**Proved:**
-- After a link is added, the search reads the neighbors only of the end that it starts from, and of
-  topics that it found to have the same number. That it starts from the lower end is only tested.
-- A commit syncs the log before it renames it, and then syncs the folder. A replay syncs the page
-  file before it removes the log. That these steps are enough to survive a crash is only tested.
+**Proved of each edit that finishes** (`add_link` and `remove_link` in src/engine.stet):
+- Afterward, every topic's number meets the definition above, and no other link has changed.
+- A number moves by one at most: up if a link was added, and down if it was removed. The topics
+  that the edit returns as changed are exactly those that moved.
+- The search reads the neighbors only of topics whose number was the lower of the link's two ends,
+  and of each at most once.
+
+Those proofs cover both searches and the upkeep of the order, and no other code adds or removes a
+tree's rows. They start from a sound graph, which an empty one is and each edit leaves. They stop at
+the trees: they hold if each read in src/graph.stet gives back what was written there, which is only
+tested. They don't say that an edit finishes without a panic. One that panics saves nothing.
+
+**Proved of the files:**
+- `init` doesn't save over a page file that it finds. After that, the file is only changed by the
+  replay of a log, which this run committed or found under the name of a committed one.
+- A page that was made or lent for editing stays in the cache until it's written to the draft, and
+  all such pages have been written before the commit starts. No two pages share a slot in the draft.
+  Reading a page back, and writing the header and the record of checksums, are only tested.
+- A commit syncs the log before it renames it, and then syncs the folder. A replay writes each of
+  the log's pages where it belongs, and syncs the page file before it removes the log. That these
+  steps are enough to survive a crash is only tested.
+
+**Also proved:**
+- `verify` accepts the list of pages in use only if it has each page exactly once. Making that list
+  from the trees, the free list and the record of checksums is only tested.
 - No line of a batch can crash the parser.
 
-**Checked on every call,** with a panic before anything is committed or printed:
-- No step of a search moves a number by more than one.
-- After a link is removed, the search expands only through topics that have the number it started at.
+**Checked on every call,** before anything is committed or printed:
+- Each page that's read has the right checksum and number, and is the version that the record of
+  checksums names. NOTES.md says which lost writes that can't show. Keeping the record is only tested.
+- No step of a search moves a number by more than one, or demotes a topic from another level, even
+  if a tree gives a wrong answer.
 - The full recalculation checks its own answer. It's proved that an answer which passes meets the
   definition above. Reading the graph for it, and comparing, are only tested.
 
 **Only tested:**
-- That the local searches get every number right, and that one link changes a number by at most one.
-  After each of thousands of random edits, the tests compare with a slow model of the definition.
-  Scripts run `verify` on graphs of up to 300,000 links.
+- That the trees give back what was written, through a small cache and across commits. The tests
+  compare them with plain maps.
+- That edits finish, and what the commands print. After each of thousands of random edits, the tests
+  compare with a slow model of the definition. Scripts run `verify` on graphs of up to 300,000 links.
 - That an edit is all or nothing, and is kept once it's reported. A simulated machine is killed, loses
   power or has its disk fail at each file operation, and again during recovery.
-- The B+trees, the cache, commands that run at the same time, and the detection of damage.
+- Commands that run at the same time, and the rest of what `verify` checks.
