@@ -171,3 +171,18 @@ test "a power cut leaves all of a change or none, when it adds a block of checks
   expect seen.0 == 258 and seen.1 == [0, 257]
     or (seen.0 == 255 and seen.1 == [0] and not has_returned)
 }
+
+test "a change stays with its database, if another takes that one's name meanwhile"
+    with Log = FakeLog {} {
+  database = new_database(100)
+  expect create("other", 3)
+  change(database, (edit pager) => {
+    grow_and_mark(edit pager, 1)
+    io.rename("db", "retired")
+    io.rename("other", "db")
+    Fs.free_bytes = 7 * page_bytes  // So the change stays in its log.
+  })
+
+  expect marks(Database { ..database, folder: "retired" }) == [1, 1, 1, 1, 1]
+  expect marks(database) == [0, 0, 0]
+}
