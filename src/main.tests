@@ -1,7 +1,8 @@
 // These tests run the real main on a simulated machine.
+import sim
 import tasks
 import server/scenarios {
-  CommandResult, check_all_or_nothing, check_concurrent, read_file_bytes, run_command,
+  CommandResult, check_all_or_nothing, check_concurrent, main_host, read_file_bytes, run_command,
   start_command, write_file,
 }
 
@@ -206,5 +207,45 @@ test "three writers at once lose nothing" with scenarios {
     outcomes = simulate(only: [], () => tasks.map_index(3, i => run_command(commands[i])))
     expect outcomes.all(outcome => outcome.exit_code == 0)
     prints("top db", "1 3\n2 3\n3 3\n4 3\n")
+  })
+}
+
+fn move_folder(from: Path, to: Path) {
+  main_host().edit_disk((edit disk) => with Fs = edit disk {
+    expect Fs.rename(:path(from), :path(to)) is :done
+  })
+}
+
+// What's in the database's three files.
+fn files_of(folder: Str) -> List<List<u8>?> {
+  ["pages", "redo", "redo.draft"].map(name => read_file_bytes("{folder}/{name}"))
+}
+
+test "whenever a database is swapped for another, a command works on just one of them"
+    with scenarios {
+  with_path(() => {
+    // The other has the same links, and a draft that a crash left.
+    write_file("other/pages", read_file_bytes("db/pages") else panic("init made the page file"))
+    write_file("other/redo.draft", "unfinished")
+    (first, second) = (files_of("db"), files_of("other"))
+    operation = each(1..=60)
+    (outcome, swap) = sim.pause_at_file_operation(
+      operation,
+      1m,
+      () => run_command("--cache-pages 2 add db 4 5"),
+      _ => {
+        move_folder("db", "retired")
+        move_folder("other", "db")
+      },
+    )
+
+    expect outcome == CommandResult { stdout: "linked 4 and 5\n5: 0 -> 1\n" }
+    if operation == 60 { expect swap is none }  // So no operation was left out.
+    if swap is none { return }
+
+    edited = if files_of("retired") == first { "db" } else { "retired" }
+    if edited == "retired" { expect files_of("db") == second }
+    prints("verify {edited}", "ok: 5 topics, 4 links, highest number 1, 4 pages\n")
+    expect files_of(edited)[1..] == [none, none]
   })
 }
