@@ -22,6 +22,8 @@ SPEC.md leaves these open. Each says what the program does meanwhile.
 - An edit that exits with 1, or is killed, may still have been saved whole.
 - If an edit is committed but can't be copied into the page file, as on a full disk, it exits with 0 and a warning. Queries see it, and later edits fail until it can be copied.
 - A writer waits for all other commands on its database, and a reader waits for a writer, with no time limit.
+- A command stays with the folder that DB named when it got its turn, even if that's then moved, or DB is a link that's switched. So an edit that's running during a swap is saved in the old database.
+- DB may be a symbolic link, but the files inside it may not.
 - Lists are in increasing order of topic. `top` puts higher numbers first, and never lists a topic without links.
 - `apply` counts a topic once for each edit that promotes, demotes or searches it.
 - The page file never shrinks. Pages that removals free are used again.

@@ -13,11 +13,16 @@ import ./pager { CachePages, Database, NoDatabase }
 import ./redo_log
 
 // Once it's made, the page file is only changed by the replay of a log, which has to be committed.
+// And once a database is locked, none of its files is looked up by the database's path.
 claim never uses files except [
-  files.read,
-  io.lock,
-  io.sync,
-  io.open_to_write,
+  read_edits,
+  pager.lock_folder,
+  io.Folder.exists,
+  io.Folder.open,
+  io.File.size,
+  io.File.read_exact,
+  io.Folder.sync,
+  io.Folder.open_to_write,
   pager.create,
   redo_log.start_draft,
   redo_log.discard_draft,

@@ -249,3 +249,28 @@ test "whenever a database is swapped for another, a command works on just one of
     expect files_of(edited)[1..] == [none, none]
   })
 }
+
+test "an edit that waits for a database follows it, if it's swapped during the wait"
+    with scenarios {
+  with_path(() => {
+    prints("init other", "created\n")
+
+    // The first edit is paused while it holds the lock.
+    (_, second) = sim.pause_at_file_operation(
+      20,
+      1m,
+      () => run_command("add db 4 5"),
+      _ => {
+        process = start_command("add db 8 9")
+        expect process.wait_for_exit(1s) is none
+        move_folder("db", "retired")
+        move_folder("other", "db")
+        process
+      },
+    )
+
+    expect (try second).wait_for_exit(1m) == 0
+    prints("core retired 5 8", "5 1\n8 0\n")
+    prints("core db 5 8", "5 0\n8 1\n")
+  })
+}

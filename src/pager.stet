@@ -7,6 +7,8 @@ import ./checksums { Checksums, Stamp }
 import ./page { Body, Damaged, page_bytes }
 import ./redo_log { Draft, RedoLog }
 
+const pages_name = "pages"
+
 // Page 0 is the header. These are the first words of its body, and the rest are checksums.
 const header_page = 0
 const format_word = 0
@@ -31,15 +33,16 @@ pub data NoDatabase {}
 
 type Frame { number: Size, body: Box<Body>, is_dirty: Bool = false, was_used: Bool = true }
 
-// The places where a page may be, with the newest version first.
+// A database's folder, and the places there where a page may be, with the newest version first.
 type Files {
+  folder: io.Folder,
   draft: Draft? = none,
   log: RedoLog?,  // a writer's own once it commits, or what a crash left a reader
   pages: io.File,
 }
 
 pub type Pager {
-  database: Database,
+  cache_pages: CachePages,
   files: Files,
   checksums: Checksums,
   pub readonly page_count: Size,
@@ -63,17 +66,36 @@ pub type Pager {
     }
   }
 
-fn pages_path(folder: Path) -> Path { "{folder}/pages" }
+// Opens a folder and waits for its lock. A command reaches all its files through this one handle,
+// so it stays with the database that it locked, even if the path comes to lead to another.
+fn lock_folder(path: Path, is_reader: Bool = false) -> (io.Folder, io.Lock) {
+  loop {
+    folder = open_folder(path, is_reader) catch io.Error { reason: :missing | :not_folder, .. } {
+      fail NoDatabase {}
+    }
+
+    lock = folder.lock(shared: is_reader)
+
+    // If another folder took its name during the wait, that's the database now.
+    if (folder.stat(), io.stat(path)) is (some(held), some(named)) and held.is_same_file(named) {
+      return (folder, lock)
+    }
+  }
+}
+
+fn open_folder(path: Path, is_reader: Bool) -> io.Folder {
+  if is_reader { io.Folder.open_to_read(path) } else { io.Folder.open_to_edit(path) }
+}
 
 // Makes a database in which pages 1 to `blank_pages` are allocated. Returns false, and changes
 // nothing, if there's one already.
-pub fn create(folder: Path, blank_pages: Size) -> Bool {
-  claim before io.save(path, _, _) { io.exists(path) returned false }
+pub fn create(path: Path, blank_pages: Size) -> Bool {
+  claim before io.Folder.save(place, name, _, _, _) { io.Folder.exists(place, name) returned false }
 
-  io.make_folders(folder)
-  _lock = io.lock("{folder}/")
-  if io.exists(pages_path(folder)) {
-    io.sync(folder)  // Whoever made it may have been killed before this.
+  io.make_folders(path)
+  (folder, _lock) = lock_folder(path)
+  if folder.exists(pages_name) {
+    folder.sync()  // Whoever made it may have been killed before this.
     return false
   }
 
@@ -88,7 +110,7 @@ pub fn create(folder: Path, blank_pages: Size) -> Bool {
 
   first_block = table.save(edit page_count, (number, body) => add_page(edit bytes, number, body))
   header = page.encode(header_page, header_of(first_block, page_count, end_of_free_list))
-  io.save(pages_path(folder), header + bytes)
+  folder.save(pages_name, header + bytes)
   true
 }
 
@@ -106,7 +128,7 @@ fn header_of(first_block: Body, page_count: Size, first_free: Int) -> Body {
   header
 }
 
-fn Pager.open(database: Database, take files: Files) -> Pager {
+fn Pager.open(cache_pages: CachePages, take files: Files) -> Pager {
   header = files.read(header_page, checksums.unrecorded)
   is_known = header[format_word] == format or header[format_word] == first_format
   if not is_known or not 0 < header[page_count_word] <= Size.largest() {
@@ -114,7 +136,7 @@ fn Pager.open(database: Database, take files: Files) -> Pager {
   }
 
   Pager {
-    database,
+    cache_pages,
     files,
     checksums: Checksums(header),
     page_count: header[page_count_word],
@@ -125,11 +147,11 @@ fn Pager.open(database: Database, take files: Files) -> Pager {
 // Runs `work`, which mustn't change a page, on the last committed state. It reads through a log
 // that a crash left, so it works on a full disk, and beside other readers.
 pub fn read<T: Owned, E>(database: Database, work: fn(edit Pager) -> T fails E) -> T {
-  folder = database.folder
-  if not io.exists(pages_path(folder)) { fail NoDatabase {} }
-  _lock = io.lock("{folder}/", shared: true)
-  files = Files { pages: io.open(pages_path(folder)), log: redo_log.open_committed(folder) }
-  var pager = Pager.open(database, files)
+  (folder, _lock) = lock_folder(database.folder, is_reader: true)
+  if not folder.exists(pages_name) { fail NoDatabase {} }
+  pages = folder.open(pages_name)
+  log = redo_log.open_committed(folder)
+  var pager = Pager.open(database.cache_pages, Files { folder, log, pages })
   work(edit pager)
 }
 
@@ -138,25 +160,24 @@ pub fn read<T: Owned, E>(database: Database, work: fn(edit Pager) -> T fails E) 
 pub fn change<T: Owned, E>(database: Database, work: fn(edit Pager) -> T fails E) -> T {
   claim if succeeds { Pager.commit returned _ }
 
-  folder = database.folder
-  if not io.exists(pages_path(folder)) { fail NoDatabase {} }
-  _lock = io.lock("{folder}/")
-  file = io.open_to_write(pages_path(folder), create: false)
-  recover(folder, file)
+  (folder, _lock) = lock_folder(database.folder)
+  if not folder.exists(pages_name) { fail NoDatabase {} }
+  pages = folder.open_to_write(pages_name, create: false)
+  recover(folder, pages)
 
-  var pager = Pager.open(database, Files { pages: file, log: none })
+  var pager = Pager.open(database.cache_pages, Files { folder, log: none, pages })
   answer = {
     worked = work(edit pager)
     pager.commit()
     worked
   } catch e {
     // This only frees space. The next writer does it too.
-    redo_log.discard_draft(folder) catch _ {}
+    redo_log.discard_draft(pager.files.folder) catch _ {}
     fail e
   }
 
   if pager.files.log is some(log) {
-    log.replay(folder, pager.files.pages) catch e {
+    log.replay(pager.files.folder, pager.files.pages) catch e {
       Log.line("knit: the edit is saved, but stays in the redo log until the next one: {e}")
     }
   }
@@ -165,12 +186,12 @@ pub fn change<T: Owned, E>(database: Database, work: fn(edit Pager) -> T fails E
 }
 
 // Finishes a transaction that was committed, and forgets one that wasn't.
-fn recover(folder: Path, file: io.File) {
-  claim before RedoLog.replay(_, _, _) { io.sync(folder) returned _ }
+fn recover(folder: io.Folder, file: io.File) {
+  claim before RedoLog.replay(_, _, _) { io.Folder.sync(folder, "") returned _ }
 
   redo_log.discard_draft(folder)
   log = redo_log.open_committed(folder) else return
-  io.sync(folder)  // The writer may have been killed between its rename and its sync.
+  folder.sync()  // The writer may have been killed between its rename and its sync.
   log.replay(folder, file)
 }
 
@@ -197,7 +218,7 @@ fn Pager.commit(edit self) {
     var draft = started
     first_block = @checksums.save(edit @page_count, (number, body) => put(edit draft, number, body))
     _ = put(edit draft, header_page, header_of(first_block, @page_count, @first_free))
-    @files.log = draft.commit(@database.folder)
+    @files.log = draft.commit(@files.folder)
   }
 }
 
@@ -325,7 +346,7 @@ fn Pager.admit(edit self, take frame: Frame) -> Size {
   proved require frame.number < @page_count and not @frame_by_page.has(frame.number)
   claim if succeeds { @frame_by_page.get(frame.number) == result }
 
-  if @frames.size < @database.cache_pages {
+  if @frames.size < @cache_pages {
     @frame_by_page[frame.number] = @frames.size
     @frames.push(frame)
     return @frames.size - 1
@@ -366,7 +387,7 @@ fn Pager.write_to_log(edit self, at: Size) {
   }
 
   if @files.draft is none {
-    @files.draft = redo_log.start_draft(@database.folder, @files.pages.size() / page_bytes)
+    @files.draft = redo_log.start_draft(@files.folder, @files.pages.size() / page_bytes)
   }
 
   edit draft = @files.draft else panic("the draft was just started")

@@ -102,8 +102,8 @@ test "a change that only fits in the log is saved, and reaches the file once the
 }
 
 test "a log isn't replayed over a new page file" {
-  io.make_folders("db")
-  _ = redo_log.start_draft("db", 4).commit("db")
+  folder = io.Folder.open_or_create("db")
+  _ = redo_log.start_draft(folder, 4).commit(folder)
   expect create("db", 3) fails Damaged { what: "there's a redo log, but no page file" }
 }
 

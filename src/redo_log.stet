@@ -8,6 +8,9 @@
 import io
 import ./page { Damaged, page_bytes }
 
+const draft_name = "redo.draft"
+const committed_name = "redo"
+
 // The header carries a number that no real page has. These are the words of its body.
 const header_number = -1
 const slot_count_word = 0
@@ -29,21 +32,17 @@ pub type Draft { log: RedoLog }
   // No two pages share a slot, and none has the header's.
   claim every at, entry in @log.slots.entry_list() { entry.value == at + 1 }
 
-fn draft_path(folder: Path) -> Path { "{folder}/redo.draft" }
+pub fn start_draft(folder: io.Folder, kept_pages: Size) -> Draft {
+  claim before io.Folder.create_new(place, name) { place == folder and name == draft_name }
 
-fn committed_path(folder: Path) -> Path { "{folder}/redo" }
-
-pub fn start_draft(folder: Path, kept_pages: Size) -> Draft {
-  claim before io.create_new(path, _) { path == draft_path(folder) }
-
-  file = io.create_new(draft_path(folder), replacing: "{folder}/pages")
+  file = folder.create_new(draft_name, replacing: "pages")
   Draft { log: RedoLog { file, kept_pages } }
 }
 
-pub fn discard_draft(folder: Path) {
-  claim before io.remove(path, _) { path == draft_path(folder) }
+pub fn discard_draft(folder: io.Folder) {
+  claim before io.Folder.remove(place, name) { place == folder and name == draft_name }
 
-  io.remove(draft_path(folder), durable: false)
+  folder.remove(draft_name, durable: false)
 }
 
 // Takes an encoded page. One that's put again takes its old slot, so the log is never larger than
@@ -70,17 +69,17 @@ pub fn Draft.get(self, number: Int) -> List<u8>? { @log.get(number) }
 pub fn RedoLog.get(self, number: Int) -> List<u8>? { read_slot(@file, try @slots.get(number)) }
 
 // Once this returns, the transaction survives a power cut.
-pub fn Draft.commit(take self, folder: Path) -> RedoLog {
+pub fn Draft.commit(take self, folder: io.Folder) -> RedoLog {
   // The draft gets its name only after all its writes are synced, and then that name is synced.
   claim before io.File.write_at(_, _, _) { io.File.sync never called }
-  claim before io.rename(_, _, _) { io.File.sync(@log.file) returned _ }
-  claim before io.sync(_) { io.rename returned _ }
-  claim if succeeds { io.sync(folder) returned _ }
+  claim before io.Folder.rename(_, _, _, _, _) { io.File.sync(@log.file) returned _ }
+  claim before io.Folder.sync(_, _) { io.Folder.rename returned _ }
+  claim if succeeds { io.Folder.sync(folder, "") returned _ }
 
   // It touches no file but the draft.
   claim before io.File.write_at(file, at, _) { file == @log.file and at == 0 }
-  claim before io.rename(from, to, _) {
-    from == draft_path(folder) and to == committed_path(folder)
+  claim before io.Folder.rename(place, from, to, _, _) {
+    place == folder and from == draft_name and to == committed_name
   }
 
   var header = page.blank()
@@ -88,17 +87,17 @@ pub fn Draft.commit(take self, folder: Path) -> RedoLog {
   header[kept_pages_word] = @log.kept_pages
   @log.file.write_at(0, page.encode(header_number, header))
   @log.file.sync()
-  io.rename(draft_path(folder), committed_path(folder), durable: false)
-  io.sync(folder)
+  folder.rename(draft_name, committed_name, durable: false)
+  folder.sync()
   take @log
 }
 
 // Returns the log of a transaction that was committed, and may not have reached the page file.
 // All of it is checked here, so a damaged log is never partly replayed.
-pub fn open_committed(folder: Path) -> RedoLog? {
-  claim before io.open(path) { path == committed_path(folder) }
+pub fn open_committed(folder: io.Folder) -> RedoLog? {
+  claim before io.Folder.open(place, name) { place == folder and name == committed_name }
 
-  file = io.open(committed_path(folder)) catch io.Error { reason: :missing, .. } { return none }
+  file = folder.open(committed_name) catch io.Error { reason: :missing, .. } { return none }
   header = page.decode(header_number, read_slot(file, 0)) else fail damaged(0)
   kept_pages = Size.of(header[kept_pages_word]) else fail damaged(0)
   var slots = Map<Int, Int>()
@@ -118,7 +117,7 @@ spec fn was_written(number: Int) -> Bool {
 
 // Copies a committed log into the page file, and then removes it. If this is interrupted, it can
 // be done again from the start.
-pub fn RedoLog.replay(self, folder: Path, pages: io.File) {
+pub fn RedoLog.replay(self, folder: io.Folder, pages: io.File) {
   // What it writes has just been read from the log, and each page of it goes where it belongs.
   claim before io.File.write_at(_, at, bytes) {
     last io.File.read_exact(@file, from, size) returned some(run)
@@ -136,7 +135,7 @@ pub fn RedoLog.replay(self, folder: Path, pages: io.File) {
 
   // The log is removed only after all the writes are synced.
   claim before io.File.write_at(_, _, _) { io.File.sync never called }
-  claim before io.remove(_, _) { io.File.sync(pages) returned _ }
+  claim before io.Folder.remove(_, _, _) { io.File.sync(pages) returned _ }
 
   // The log has every page past this length. If an earlier replay failed to sync those, writing
   // them again only saves them once they've been cut off.
@@ -156,7 +155,7 @@ pub fn RedoLog.replay(self, folder: Path, pages: io.File) {
   pages.sync()
 
   // If a power cut brings the log back, it's replayed again, which changes nothing.
-  io.remove(committed_path(folder), durable: false)
+  folder.remove(committed_name, durable: false)
 }
 
 // Counts the numbers at the start that go up one by one.

@@ -13,11 +13,13 @@ fn file_of(words: [Int]) -> List<u8> {
   bytes
 }
 
+fn db() -> io.Folder { io.Folder.open_to_edit("db") }
+
 // Drafts a change from the pages 10, 11, 12 to the pages 20, 11, 22, 23.
 fn draft() -> Draft {
   io.make_folders("db")
   io.save("db/pages", file_of([10, 11, 12]))
-  var log = start_draft("db", 3)
+  var log = start_draft(db(), 3)
   for (number, word) in [(2, 99), (3, 23), (0, 20), (2, 22)] {
     log.put(number, filled(number, word))
   }
@@ -29,31 +31,31 @@ test "a draft holds the latest version of each page, and doesn't count" {
   log = draft()
   expect log.get(2) == filled(2, 22).list() and log.get(1) is none
   expect log.log.file.size() == 4 * page_bytes
-  expect open_committed("db") is none
+  expect open_committed(db()) is none
 }
 
 test "a committed log is replayed after a power cut" {
-  _ = draft().commit("db")
+  _ = draft().commit(db())
   Disk.restart(each(0..4))
-  log = try open_committed("db")
-  log.replay("db", io.open_to_write("db/pages"))
-  expect open_committed("db") is none
+  log = try open_committed(db())
+  log.replay(db(), io.open_to_write("db/pages"))
+  expect open_committed(db()) is none
   Disk.restart(0)
   expect io.read("db/pages") == file_of([20, 11, 22, 23])
 }
 
 test "a replay whose sync failed can be done again" {
-  log = draft().commit("db")
+  log = draft().commit(db())
   pages = io.open_to_write("db/pages")
   Disk.failing_syncs = 1
-  expect log.replay("db", pages) fails io.Error { .. }
-  log.replay("db", io.open_to_write("db/pages"))
+  expect log.replay(db(), pages) fails io.Error { .. }
+  log.replay(db(), io.open_to_write("db/pages"))
   Disk.restart(each(0..4))
   expect io.read("db/pages") == file_of([20, 11, 22, 23])
 }
 
 test "a committed log that's changed or cut short is refused" {
-  _ = draft().commit("db")
+  _ = draft().commit(db())
   slot = each(0..4)
   file = io.open_to_write("db/redo")
   if each(true, false) {
@@ -62,5 +64,5 @@ test "a committed log that's changed or cut short is refused" {
     file.resize(slot * page_bytes)
   }
 
-  expect open_committed("db") fails Damaged { .. }
+  expect open_committed(db()) fails Damaged { .. }
 }
