@@ -186,3 +186,19 @@ test "a change stays with its database, if another takes that one's name meanwhi
   expect marks(Database { ..database, folder: "retired" }) == [1, 1, 1, 1, 1]
   expect marks(database) == [0, 0, 0]
 }
+
+test "a log that's left in a backup isn't replayed over a later copy of the page file"
+    with Log = FakeLog {} {
+  database = new_database(100)
+  Fs.free_bytes = 7 * page_bytes
+  change(database, (edit pager) => grow_and_mark(edit pager, 1))
+  Fs.free_bytes = 100 * page_bytes
+  log = io.read("db/redo")
+  change(database, (edit pager) => grow_and_mark(edit pager, 2))
+  pages = io.read("db/pages")
+
+  io.save("db/redo", log)
+  expect marks(database) fails Damaged { .. }
+  expect change(database, (edit _) => {}) fails Damaged { .. }
+  expect io.read("db/pages") == pages
+}
