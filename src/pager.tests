@@ -202,3 +202,42 @@ test "a log that's left in a backup isn't replayed over a later copy of the page
   expect change(database, (edit _) => {}) fails Damaged { .. }
   expect io.read("db/pages") == pages
 }
+
+// A page file, with its marks, and the log of the change that led to it.
+data Version { pages: List<u8>, marks: List<Int>, log: List<u8> }
+
+// Makes a change through a cache of one page, and keeps its log by holding the draft open.
+fn next_version(database: Database, work: fn(edit Pager)) -> Version {
+  log = change(database, (edit pager) => {
+    work(edit pager)
+    pager.view(2, _ => {})
+    io.open("db/redo.draft")
+  })
+
+  Version { pages: io.read("db/pages"), marks: marks(database), log: log.read_all() }
+}
+
+test "a log only counts beside the page file that it started from, or the one that it led to" {
+  // Some changes grow the file, and some bring back what it held earlier.
+  database = new_database(1)
+  var versions: List<Version> = [Version { pages: io.read("db/pages"), marks: [0, 0, 0], log: [] }]
+  for (word, grows) in [(1, false), (0, false), (1, false), (2, true), (3, true), (2, false)] {
+    versions.push(next_version(database, (edit pager) => {
+      if grows { grow_and_mark(edit pager, word) } else { pager.body_to_edit(1)[7] = word }
+    }))
+  }
+
+  (logged, stored) = (each(1..7), each(0..7))
+  io.save("db/redo", versions[logged].log)
+  io.save("db/pages", versions[stored].pages)
+  if stored == logged - 1 or stored == logged {
+    expect marks(database) == versions[logged].marks
+    change(database, (edit _) => {})
+    expect io.read("db/pages") == versions[logged].pages
+  } else {
+    expect marks(database) fails Damaged { .. }
+    expect change(database, (edit _) => {}) fails Damaged { .. }
+    expect io.read("db/pages") == versions[stored].pages
+    expect io.read("db/redo") == versions[logged].log
+  }
+}
