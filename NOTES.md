@@ -16,6 +16,7 @@ SPEC.md leaves these open. Each says what the program does meanwhile.
 6. Commands that run at the same time act as if one ran after the other.
 7. A damaged page is reported, and never used for an answer. That includes one that's intact but out of date.
 8. Each page has exactly one use: it's the header, holds checksums, is in one tree, or is on the free list.
+9. A redo log is only used with the page file that it was written for.
 
 ## Other rules
 - Adding a link that's there, or removing one that isn't, succeeds and changes nothing. So an edit that failed or was interrupted can simply be run again.
@@ -31,3 +32,4 @@ SPEC.md leaves these open. Each says what the program does meanwhile.
 - If the disk loses a commit's write of the header, it's that commit's other pages that are reported. A command that reads none of them works from the commit before. So does `verify`, if the writes to all the pages that were already there are lost too, since that looks just like an older backup.
 - A database from before those records (format 1) still works. Its first edit makes it format 2, which older builds refuse, and each page is recorded from its next write on.
 - Damage is reported, and not repaired. A backup is a copy of the whole folder, made while no edit is running.
+- A copy into a folder that's been used can leave the old DB/redo beside the new DB/pages. Every command then reports damage, and changes neither file, until that log is removed. This can't be seen if an older build wrote the log, or if the page file's header is unreadable.

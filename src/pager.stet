@@ -14,6 +14,7 @@ const header_page = 0
 const format_word = 0
 const page_count_word = 1
 const first_free_word = 2
+const commit_count_word = 3  // This keeps each header different from all the earlier ones.
 
 const format = 0x02_74_69_6e_6b  // "knit", version 2
 
@@ -99,7 +100,7 @@ pub fn create(path: Path, blank_pages: Size) -> Bool {
     return false
   }
 
-  if redo_log.open_committed(folder) is not none {
+  if redo_log.has_committed(folder) {
     fail Damaged { what: "there's a redo log, but no page file" }
   }
 
@@ -125,6 +126,7 @@ fn header_of(first_block: Body, page_count: Size, first_free: Int) -> Body {
   header[format_word] = format
   header[page_count_word] = page_count
   header[first_free_word] = first_free
+  header[commit_count_word] += 1
   header
 }
 
@@ -150,7 +152,7 @@ pub fn read<T: Owned, E>(database: Database, work: fn(edit Pager) -> T fails E) 
   (folder, _lock) = lock_folder(database.folder, is_reader: true)
   if not folder.exists(pages_name) { fail NoDatabase {} }
   pages = folder.open(pages_name)
-  log = redo_log.open_committed(folder)
+  log = redo_log.open_committed(folder, pages)
   var pager = Pager.open(database.cache_pages, Files { folder, log, pages })
   work(edit pager)
 }
@@ -190,7 +192,7 @@ fn recover(folder: io.Folder, file: io.File) {
   claim before RedoLog.replay(_, _, _) { io.Folder.sync(folder, "") returned _ }
 
   redo_log.discard_draft(folder)
-  log = redo_log.open_committed(folder) else return
+  log = redo_log.open_committed(folder, file) else return
   folder.sync()  // The writer may have been killed between its rename and its sync.
   log.replay(folder, file)
 }
@@ -387,7 +389,7 @@ fn Pager.write_to_log(edit self, at: Size) {
   }
 
   if @files.draft is none {
-    @files.draft = redo_log.start_draft(@files.folder, @files.pages.size() / page_bytes)
+    @files.draft = redo_log.start_draft(@files.folder, @files.pages)
   }
 
   edit draft = @files.draft else panic("the draft was just started")

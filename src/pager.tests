@@ -102,8 +102,10 @@ test "a change that only fits in the log is saved, and reaches the file once the
 }
 
 test "a log isn't replayed over a new page file" {
-  folder = io.Folder.open_or_create("db")
-  _ = redo_log.start_draft(folder, 4).commit(folder)
+  expect create("db", 3)
+  folder = io.Folder.open_to_edit("db")
+  _ = redo_log.start_draft(folder, io.open("db/pages")).commit(folder)
+  io.remove("db/pages")
   expect create("db", 3) fails Damaged { what: "there's a redo log, but no page file" }
 }
 

@@ -6,6 +6,7 @@
 //
 // Slot 0 is a header. Each other slot holds a different page, in no order.
 import io
+import ./checksums { Stamp, unrecorded }
 import ./page { Damaged, page_bytes }
 
 const draft_name = "redo.draft"
@@ -15,6 +16,7 @@ const committed_name = "redo"
 const header_number = -1
 const slot_count_word = 0
 const kept_pages_word = 1
+const base_word = 2  // Older builds left this as `unrecorded`.
 
 // A replay copies up to this many pages at a time.
 const batch_pages = 256
@@ -27,16 +29,24 @@ pub type RedoLog {
   slots: Map<Int, Int> = Map(),  // by page number, in the order of the slots
 }
 
-// A log that's still being written.
-pub type Draft { log: RedoLog }
+// A log that's still being written. `base` is the version of the page file that it starts from.
+pub type Draft { log: RedoLog, base: Stamp }
   // No two pages share a slot, and none has the header's.
   claim every at, entry in @log.slots.entry_list() { entry.value == at + 1 }
 
-pub fn start_draft(folder: io.Folder, kept_pages: Size) -> Draft {
+pub fn start_draft(folder: io.Folder, pages: io.File) -> Draft {
   claim before io.Folder.create_new(place, name) { place == folder and name == draft_name }
 
+  (kept_pages, base) = (pages.size() / page_bytes, version_of(pages))
   file = folder.create_new(draft_name, replacing: "pages")
-  Draft { log: RedoLog { file, kept_pages } }
+  Draft { log: RedoLog { file, kept_pages }, base }
+}
+
+// Each commit writes a different page 0, so that page's stamp says which commit a page file is
+// from. It's `unrecorded` if the page is unreadable, as when a replay tore it.
+fn version_of(pages: io.File) -> Stamp {
+  bytes = pages.read_exact(0, page_bytes) else return unrecorded
+  if page.number_of(bytes) == 0 { checksums.stamp_of(bytes) } else { unrecorded }
 }
 
 pub fn discard_draft(folder: io.Folder) {
@@ -85,6 +95,7 @@ pub fn Draft.commit(take self, folder: io.Folder) -> RedoLog {
   var header = page.blank()
   header[slot_count_word] = @log.slots.size
   header[kept_pages_word] = @log.kept_pages
+  header[base_word] = @base
   @log.file.write_at(0, page.encode(header_number, header))
   @log.file.sync()
   folder.rename(draft_name, committed_name, durable: false)
@@ -92,9 +103,11 @@ pub fn Draft.commit(take self, folder: io.Folder) -> RedoLog {
   take @log
 }
 
+pub fn has_committed(folder: io.Folder) -> Bool { folder.exists(committed_name) }
+
 // Returns the log of a transaction that was committed, and may not have reached the page file.
 // All of it is checked here, so a damaged log is never partly replayed.
-pub fn open_committed(folder: io.Folder) -> RedoLog? {
+pub fn open_committed(folder: io.Folder, pages: io.File) -> RedoLog? {
   claim before io.Folder.open(place, name) { place == folder and name == committed_name }
 
   file = folder.open(committed_name) catch io.Error { reason: :missing, .. } { return none }
@@ -106,7 +119,20 @@ pub fn open_committed(folder: io.Folder) -> RedoLog? {
     if number < 0 or slots.put(number, slot) is not none { fail damaged(slot) }
   }
 
-  RedoLog { file, kept_pages, slots }
+  log = RedoLog { file, kept_pages, slots }
+  if not log.is_for(pages, base: header[base_word]) {
+    fail Damaged { what: "the redo log wasn't written for this page file" }
+  }
+
+  log
+}
+
+// The page file has to be the one that the log started from, or one that it's been replayed into.
+// Any other, such as a backup that was copied in, would be ruined by a replay.
+fn RedoLog.is_for(self, pages: io.File, base: Stamp) -> Bool {
+  found = version_of(pages)
+  if found == unrecorded or base == unrecorded { return true }
+  found == base or (@get(0) is some(bytes) and found == checksums.stamp_of(bytes))
 }
 
 spec fn was_written(number: Int) -> Bool {
