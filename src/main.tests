@@ -274,3 +274,17 @@ test "an edit that waits for a database follows it, if it's swapped during the w
     prints("core db 5 8", "5 0\n8 1\n")
   })
 }
+
+test "a commit that only reached the end of the page file is reported" with scenarios {
+  with_path(() => {
+    before = read_file_bytes("db/pages") else panic("init made the page file")
+    star = List.filled_by(200, i => "add 1 {i + 10}\n").join("")
+    expect run_command("apply db", input: star).exit_code == 0
+    after = read_file_bytes("db/pages") else panic("init made the page file")
+    write_file("db/pages", before + after[before.size..])
+
+    for arguments in ["verify db", "core db 10", "add db 1 3"] {
+      refuses(arguments, 3, "the database is damaged: the page file is longer than its header says")
+    }
+  })
+}
