@@ -243,3 +243,28 @@ test "a log only counts beside the page file that it started from, or the one th
     expect io.read("db/redo") == versions[logged].log
   }
 }
+
+test "whichever of a commit's writes are lost, all that's left of it is noticed" {
+  database = new_database(100)
+  before = io.read("db/pages")
+  change(database, (edit pager) => grow_and_mark(edit pager, 1))
+  after = io.read("db/pages")
+
+  // A new page whose write was lost is a hole, or else is past the end of the file.
+  var bytes = before + List.filled(after.size - before.size, u8(0))
+  for at in 0..after.size by page_bytes {
+    if each(false, true) {
+      bytes[at..][..page_bytes].copy_from(after[at..][..page_bytes])
+    }
+  }
+
+  bytes.truncate(each(4..=6) * page_bytes)
+  io.save("db/pages", bytes)
+  if bytes == after {
+    expect marks(database) == [1, 1, 1, 1, 1]
+  } else if bytes == before {
+    expect marks(database) == [0, 0, 0]
+  } else {
+    expect marks(database) fails Damaged { .. }
+  }
+}
