@@ -29,7 +29,7 @@ SPEC.md leaves these open. Each says what the program does meanwhile.
 - `apply` counts a topic once for each edit that promotes, demotes or searches it.
 - The page file never shrinks. Pages that removals free are used again.
 - A page is out of date, as after a lost write, if its checksum isn't the one in the record that the header leads to. So all that a command reads is from one commit.
-- If the disk loses a commit's write of the header, it's that commit's other pages that are reported. A command that reads none of them works from the commit before. So does `verify`, if the writes to all the pages that were already there are lost too, since that looks just like an older backup.
+- If the disk loses a commit's write of the header, and that commit made the file longer, every command reports damage. So does anything else that's added to the end of the file. Otherwise it's the commit's other pages that are reported, and a command that reads none of them works from the commit before. So does `verify` if all the commit's writes are lost, since that looks just like an older backup.
 - A database from before those records (format 1) still works. Its first edit makes it format 2, which older builds refuse, and each page is recorded from its next write on.
 - Damage is reported, and not repaired. A backup is a copy of the whole folder, made while no edit is running.
 - A copy into a folder that's been used can leave the old DB/redo beside the new DB/pages. Every command then reports damage, and changes neither file, until that log is removed. This can't be seen if an older build wrote the log, or if the page file's header is unreadable.

@@ -137,6 +137,11 @@ fn Pager.open(cache_pages: CachePages, take files: Files) -> Pager {
     fail Damaged { what: "the page file has an unknown format" }
   }
 
+  // Only a commit makes the file grow, so this shows up a header that's older than the last one.
+  if files.pages.size().ceil_div(page_bytes) > header[page_count_word] {
+    fail Damaged { what: "the page file is longer than its header says" }
+  }
+
   Pager {
     cache_pages,
     files,
