@@ -288,3 +288,10 @@ test "a commit that only reached the end of the page file is reported" with scen
     }
   })
 }
+
+test "init doesn't take somebody's file named pages for a database" with scenarios {
+  scenarios.run(main, autostart: false, () => {
+    write_file("site/pages", "home\nabout\n")
+    refuses("init site", 3, "the database is damaged: the page file ends before page 0")
+  })
+}
