@@ -5,6 +5,7 @@ import server/scenarios {
   CommandResult, check_all_or_nothing, check_concurrent, main_host, read_file_bytes, run_command,
   start_command, write_file,
 }
+import ./page
 
 fn prints(arguments: Str, stdout: Str) { expect run_command(arguments) == CommandResult { stdout } }
 
@@ -293,5 +294,19 @@ test "init doesn't take somebody's file named pages for a database" with scenari
   scenarios.run(main, autostart: false, () => {
     write_file("site/pages", "home\nabout\n")
     refuses("init site", 3, "the database is damaged: the page file ends before page 0")
+  })
+}
+
+test "no command succeeds, or changes a file, where pages isn't a page file" with scenarios {
+  scenarios.run(main, autostart: false, () => {
+    unknown_format = page.encode(0, page.blank()).list()
+    write_file("db/pages", each(List<u8>(), List.filled(8192, u8('x')), unknown_format))
+    write_file("db/redo.draft", "somebody's notes")
+    write_file("edits", "add 1 3\n")
+    before = files_of("db")
+
+    outcome = run_command(each(Concurrent.all).arguments)
+    expect outcome.exit_code == 3 and outcome.stdout.is_empty()
+    expect files_of("db") == before
   })
 }
