@@ -89,7 +89,7 @@ fn open_folder(path: Path, is_reader: Bool) -> io.Folder {
 }
 
 // Makes a database in which pages 1 to `blank_pages` are allocated. Returns false, and changes
-// nothing, if there's one already.
+// nothing, if there's one already, and fails if what's there can't be opened as one.
 pub fn create(path: Path, blank_pages: Size) -> Bool {
   claim before io.Folder.save(place, name, _, _, _) { io.Folder.exists(place, name) returned false }
 
@@ -97,6 +97,7 @@ pub fn create(path: Path, blank_pages: Size) -> Bool {
   (folder, _lock) = lock_folder(path)
   if folder.exists(pages_name) {
     folder.sync()  // Whoever made it may have been killed before this.
+    _ = Pager.open_to_read(1, folder)
     return false
   }
 
@@ -151,14 +152,18 @@ fn Pager.open(cache_pages: CachePages, take files: Files) -> Pager {
   }
 }
 
-// Runs `work`, which mustn't change a page, on the last committed state. It reads through a log
-// that a crash left, so it works on a full disk, and beside other readers.
+// It reads through a log that a crash left, so it works on a full disk, and beside other readers.
+fn Pager.open_to_read(cache_pages: CachePages, take folder: io.Folder) -> Pager {
+  pages = folder.open(pages_name)
+  log = redo_log.open_committed(folder, pages)
+  Pager.open(cache_pages, Files { folder, log, pages })
+}
+
+// Runs `work`, which mustn't change a page, on the last committed state.
 pub fn read<T: Owned, E>(database: Database, work: fn(edit Pager) -> T fails E) -> T {
   (folder, _lock) = lock_folder(database.folder, is_reader: true)
   if not folder.exists(pages_name) { fail NoDatabase {} }
-  pages = folder.open(pages_name)
-  log = redo_log.open_committed(folder, pages)
-  var pager = Pager.open(database.cache_pages, Files { folder, log, pages })
+  var pager = Pager.open_to_read(database.cache_pages, folder)
   work(edit pager)
 }
 
@@ -173,6 +178,7 @@ pub fn change<T: Owned, E>(database: Database, work: fn(edit Pager) -> T fails E
   recover(folder, pages)
 
   var pager = Pager.open(database.cache_pages, Files { folder, log: none, pages })
+  redo_log.discard_draft(pager.files.folder)  // A crash may have left one.
   answer = {
     worked = work(edit pager)
     pager.commit()
@@ -192,11 +198,10 @@ pub fn change<T: Owned, E>(database: Database, work: fn(edit Pager) -> T fails E
   answer
 }
 
-// Finishes a transaction that was committed, and forgets one that wasn't.
+// Finishes a transaction that was committed.
 fn recover(folder: io.Folder, file: io.File) {
   claim before RedoLog.replay(_, _, _) { io.Folder.sync(folder, "") returned _ }
 
-  redo_log.discard_draft(folder)
   log = redo_log.open_committed(folder, file) else return
   folder.sync()  // The writer may have been killed between its rename and its sync.
   log.replay(folder, file)
