@@ -1,4 +1,5 @@
 // Edits of the graph, which keep every core number right.
+import ./btree
 import ./cores { are_right, are_sound, is_counted, support_at }
 import ./demotion
 import ./graph { Revision, Standing, Topic }
@@ -32,6 +33,7 @@ pub fn add(edit pager: Pager, link: Link) -> Revision? {
 pub fn add_link(edit pager: Pager, edit mirror: Mirror, link: Link) -> Revision? {
   proved require if mirror.agrees { is_sound(mirror) }
   claim never uses Mirror.new
+  claim never uses btree.Tree.scan except [Mirror.neighbors, Mirror.next_label, Mirror.labeled]
 
   // Rule 1: every number is right, and the next edit can rely on all that this one did.
   claim if succeeds and mirror.agrees {
@@ -78,6 +80,7 @@ pub fn remove(edit pager: Pager, link: Link) -> Revision? {
 pub fn remove_link(edit pager: Pager, edit mirror: Mirror, link: Link) -> Revision? {
   proved require if mirror.agrees { is_sound(mirror) }
   claim never uses Mirror.new
+  claim never uses btree.Tree.scan except [Mirror.neighbors, Mirror.next_label, Mirror.labeled]
 
   // Rule 1: every number is right, and the next edit can rely on all that this one did.
   claim if succeeds and mirror.agrees {

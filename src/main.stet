@@ -48,6 +48,7 @@ claim never uses btree.Tree.remove except [
   mirror.Mirror.delete_label,
 ]
 
+claim never uses pager.Pager.frame_to_edit except [btree.Tree.put, btree.Tree.remove]
 claim never uses graph.neighbors except [mirror.Mirror.neighbors, commands.neighbors]
 claim never uses btree.Tree.put except [engine.add_link, engine.remove_link]
 claim never uses btree.Tree.remove except [engine.add_link, engine.remove_link]

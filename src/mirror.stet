@@ -9,7 +9,8 @@ import ./graph { Standing, Topic }
 import ./pager { Pager }
 import ./snapshot { Index, Links, Standings }
 
-pub type Mirror {
+// It can't be copied, since a write through a copy would change a tree behind the proofs' back.
+pub unique type Mirror {
   pub readonly links: ProofOnly<Links>,
   pub readonly standings: ProofOnly<Standings>,
   pub readonly index: ProofOnly<Index>,
