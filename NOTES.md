@@ -6,6 +6,10 @@ SPEC.md leaves these open. Each says what the program does meanwhile.
 - **What names a topic?** A whole number from 0 to 2^63 - 1, like a database's id. The ids may be as sparse as you like.
 - **Does a topic exist without links?** No. Nothing is stored about it, and its core number is 0.
 - **Do links have a direction or a weight?** No. Two topics are linked once or not at all, and a topic can't be linked to itself.
+- **Must each link of a big load have its own search?** It does, as SPEC.md says, so some loads take time that grows about as the square of their size. README.md has the figures. `apply` could recalculate once in place of that, but it would hold the whole graph in memory, and couldn't count promotions or searches.
+- **Must it be noticed if the disk loses all of a commit's writes?** It isn't, since the file then looks just like an older backup. Noticing would take a record of the last commit that's kept somewhere else.
+- **May a query show an edit that isn't durable yet?** Yes, if that edit was killed or failed at its commit, so a power cut can still undo it. Running the edit again settles it. Queries could sync the folder first, but would then fail where it can't be synced.
+- **Must a batch's last line end with a newline?** No. So input that's cut short is applied as far as it goes, even if `add 12 34` was cut to `add 12 3`.
 
 ## Rules that must always hold
 1. After any edit or recovery, every topic's core number is the one that a full recalculation gives.
@@ -29,7 +33,8 @@ SPEC.md leaves these open. Each says what the program does meanwhile.
 - `apply` counts a topic once for each edit that promotes, demotes or searches it.
 - The page file never shrinks. Pages that removals free are used again.
 - A page is out of date, as after a lost write, if its checksum isn't the one in the record that the header leads to. So all that a command reads is from one commit.
-- If the disk loses a commit's write of the header, and that commit made the file longer, every command reports damage. So does anything else that's added to the end of the file. Otherwise it's the commit's other pages that are reported, and a command that reads none of them works from the commit before. So does `verify` if all the commit's writes are lost, since that looks just like an older backup.
-- A database from before those records (format 1) still works. Its first edit makes it format 2, which older builds refuse, and each page is recorded from its next write on.
+- If the disk loses a commit's write of the header, and that commit made the file longer, every command reports damage. So does anything else that's added to the end of the file. Otherwise it's the commit's other pages that are reported, and a command that reads none of them works from the commit before.
+- A database from before those records (format 1) still works. Its first edit makes it format 2, which older builds refuse, and each page is recorded from its next write on. Until then, a query can answer from an out-of-date copy of that page.
+- `init` fails where DB/pages exists but can't be opened as a database, and leaves it alone.
 - Damage is reported, and not repaired. A backup is a copy of the whole folder, made while no edit is running.
 - A copy into a folder that's been used can leave the old DB/redo beside the new DB/pages. Every command then reports damage, and changes neither file, until that log is removed. This can't be seen if an older build wrote the log, or if the page file's header is unreadable.

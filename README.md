@@ -50,7 +50,8 @@ The modules in src/, from the bottom up:
 - **page, checksums, redo_log, pager:** checksummed pages in DB/pages, behind a cache. The header
   leads to a record of each page's checksum, which shows up a page that's out of date. A transaction
   writes its pages to a draft, commits by renaming that to DB/redo, and then replays it into
-  DB/pages. After a crash, readers read through the log, and the next writer replays it.
+  DB/pages. After a crash, readers read through the log, and the next writer replays it. A log is
+  refused beside any page file but its own.
 - **btree, graph, order:** three B+trees hold the neighbor lists, the numbers, and an order in which
   the topics could be peeled off. The order lets most searches stop after a few topics.
 - **promotion, demotion, engine:** the local searches, and the edits that start them.
@@ -62,9 +63,13 @@ number. The searches' lemmas are in src/proofs/.
 
 On a graph of 200,000 topics and a million links, with a few very popular topics, the file is 66 MB.
 One edit took 2 ms, `verify` 0.5 s, and loading all the links 16 s and 100 MB of memory. Links drawn
-evenly at random are the hard case: searches grow long just before a new core forms, and loading a
-million took 7 minutes. The cache doesn't limit what one search, a batch's input, a command's output
-or `verify` holds in memory, nor the record of checksums, which is at most 4 KB for each MB of file.
+evenly at random are harder: searches grow long just before a new core forms, so loading 100,000
+took 8 s, and a million 7 minutes. The worst case found is a topic that's linked to many separate
+pairs, newest first, since each link then reads all its neighbors: 12,500 pairs took 9 s, and 25,000
+took 36 s.
+
+The cache doesn't limit what one search, a batch's input, a command's output or `verify` holds in
+memory, nor the record of checksums, which is at most 4 KB for each MB of file.
 
 ## What's proved, and what isn't
 
@@ -75,10 +80,10 @@ or `verify` holds in memory, nor the record of checksums, which is at most 4 KB 
 - The search reads the neighbors only of topics whose number was the lower of the link's two ends,
   and of each at most once.
 
-Those proofs cover both searches and the upkeep of the order, and no other code adds or removes a
-tree's rows. They start from a sound graph, which an empty one is and each edit leaves. They stop at
-the trees: they hold if each read in src/graph.stet gives back what was written there, which is only
-tested. They don't say that an edit finishes without a panic. One that panics saves nothing.
+Those proofs cover both searches and the upkeep of the order, and no other code changes a tree. They
+start from a sound graph, which an empty one is and each edit leaves. They stop at the trees: they
+hold if each read in src/graph.stet gives back what was written there, which is only tested. They
+don't say that an edit finishes without a panic. One that panics saves nothing.
 
 **Proved of the files:**
 - `init` doesn't save over a page file that it finds. After that, the file is only changed by the
@@ -88,7 +93,8 @@ tested. They don't say that an edit finishes without a panic. One that panics sa
   Reading a page back, and writing the header and the record of checksums, are only tested.
 - A commit syncs the log before it renames it, and then syncs the folder. A replay writes each of
   the log's pages where it belongs, and syncs the page file before it removes the log. That these
-  steps are enough to survive a crash is only tested.
+  steps are enough to survive a crash is only tested. So are reading a log that a crash left, checking
+  that it's the page file's own, and the length that a replay first cuts the file to.
 
 **Also proved:**
 - `verify` accepts the list of pages in use only if it has each page exactly once. Making that list
@@ -110,4 +116,5 @@ tested. They don't say that an edit finishes without a panic. One that panics sa
   compare with a slow model of the definition. Scripts run `verify` on graphs of up to 300,000 links.
 - That an edit is all or nothing, and is kept once it's reported. A simulated machine is killed, loses
   power or has its disk fail at each file operation, and again during recovery.
+- That a command stays with one database if its folder is swapped for another.
 - Commands that run at the same time, and the rest of what `verify` checks.
