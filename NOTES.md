@@ -33,7 +33,8 @@ SPEC.md leaves these open. Each says what the program does meanwhile.
 - `apply` counts a topic once for each edit that promotes, demotes or searches it.
 - The page file never shrinks. Pages that removals free are used again.
 - A page is out of date, as after a lost write, if its checksum isn't the one in the record that the header leads to. So all that a command reads is from one commit.
-- If the disk loses a commit's write of the header, and that commit made the file longer, every command reports damage. So does anything else that's added to the end of the file. Otherwise it's the commit's other pages that are reported, and a command that reads none of them works from the commit before.
+- A page file that's longer than its header says is damaged, and every command reports that.
+- If the disk loses the header's write in a commit that didn't make the file longer, it's the commit's other pages that are reported. A command that reads none of them works from the commit before.
 - A database from before those records (format 1) still works. Its first edit makes it format 2, which older builds refuse, and each page is recorded from its next write on. Until then, a query can answer from an out-of-date copy of that page.
 - `init` fails where DB/pages exists but can't be opened as a database, and leaves it alone.
 - Damage is reported, and not repaired. A backup is a copy of the whole folder, made while no edit is running.

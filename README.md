@@ -93,8 +93,8 @@ don't say that an edit finishes without a panic. One that panics saves nothing.
   Reading a page back, and writing the header and the record of checksums, are only tested.
 - A commit syncs the log before it renames it, and then syncs the folder. A replay writes each of
   the log's pages where it belongs, and syncs the page file before it removes the log. That these
-  steps are enough to survive a crash is only tested. So are reading a log that a crash left, checking
-  that it's the page file's own, and the length that a replay first cuts the file to.
+  steps are enough to survive a crash is only tested. So are reading a log that a crash left,
+  checking that it's the page file's own, and the length that a replay first cuts the file to.
 
 **Also proved:**
 - `verify` accepts the list of pages in use only if it has each page exactly once. Making that list
