@@ -102,6 +102,31 @@ test "a batch with a bad line changes nothing" with scenarios {
   })
 }
 
+const cut_short = "it doesn't end with a newline, so the batch may have been cut short"
+
+fn refuses_batch(batch: [u8], message: Str) {
+  expect run_command("apply db", input: batch)
+    == CommandResult { exit_code: 2, stderr: "knit: {message}\n" }
+}
+
+test "a batch that was cut off in the middle of a line is refused" with scenarios {
+  scenarios.run(main, autostart: false, () => {
+    prints("init db", "created\n")
+    refuses_batch("add 1 2\nadd 12 3", "line 2: {cut_short}")
+
+    stdout = "3 added, 0 removed, 0 unchanged\n5 promoted, 0 demoted, 5 searched\n"
+    expect run_command("apply db", input: "add 1 2\r\nadd 12 34\r\nadd 12 3\r\n")
+      == CommandResult { stdout }
+
+    write_file("edits", "remove 1 2\n\nremove 12 3")
+    refuses("apply db edits", 2, "line 3: {cut_short}")
+    refuses_batch("add 3 34\n# and now the remov", "line 2: {cut_short}")
+    refuses_batch("add 3 34\nadd 5", "line 2: {cut_short}")
+    refuses_batch("add 7 7\nadd 3 34", "line 1: a topic can't be linked to itself")
+    prints("top db", "1 1\n2 1\n3 1\n12 1\n34 1\n")
+  })
+}
+
 test "a batch that waits for its input holds nobody up" with scenarios {
   with_path(() => {
     process = start_command("apply db")
