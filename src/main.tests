@@ -5,6 +5,7 @@ import server/scenarios {
   CommandResult, check_all_or_nothing, check_concurrent, main_host, read_file_bytes, run_command,
   start_command, write_file,
 }
+import ./model { Model }
 import ./page
 
 fn prints(arguments: Str, stdout: Str) { expect run_command(arguments) == CommandResult { stdout } }
@@ -124,6 +125,73 @@ test "a batch that was cut off in the middle of a line is refused" with scenario
     refuses_batch("add 3 34\nadd 5", "line 2: {cut_short}")
     refuses_batch("add 7 7\nadd 3 34", "line 1: a topic can't be linked to itself")
     prints("top db", "1 1\n2 1\n3 1\n12 1\n34 1\n")
+  })
+}
+
+// Some of these begin like others, so a cut can turn one edit into another.
+const topics: List<Int> = [1, 2, 12, 21]
+
+type TopicIndex = Int where 0 <= it < 4
+type Line = edit_link(TopicIndex, TopicIndex, Bool) | comment | spaces | blank
+type Lines = List<(Line, Bool)> where it.size <= 6  // The Bool puts a CR before the line's LF.
+
+// Returns the line's text, and makes its edit in the model.
+fn write_line(line: Line, edit model: Model) -> Text {
+  match line {
+    :edit_link(a, b, is_added) if a != b => {
+      model.set(a, b, is_added)
+      "{if is_added { "add" } else { "remove" }} {topics[a]} {topics[b]}"
+    }
+    :comment => "# add 1 2"
+    :spaces => " \t"
+    else => ""
+  }
+}
+
+fn expect_stored(model: Model) {
+  var numbers = ""
+  for index, core in model.cores() {
+    numbers.add("{topics[index]} {core}\n")
+    others = model.neighbors[index].sorted().map(other => "{topics[other]}\n")
+    prints("neighbors db {topics[index]}", others.join(""))
+  }
+
+  prints("core db 1 2 12 21", numbers)
+}
+
+test "wherever a batch is cut, only its whole lines count, and it can be run again" (lines: Lines)
+    with scenarios {
+  scenarios.run(main, autostart: false, () => {
+    var model = Model.new(topics.size)
+    for (a, b) in [(0, 1), (0, 2), (1, 2)] { model.set(a, b, true) }
+    prints("init db", "created\n")
+    expect run_command("apply db", input: "add 1 2\nadd 1 12\nadd 2 12\n").exit_code == 0
+    pages = read_file_bytes("db/pages") else panic("init made the page file")
+
+    // For each cut that falls between lines, this has the links that the lines before it leave.
+    var batch = "", between_lines = Map.of_pairs([(0, model)])
+    for (line, has_return) in lines {
+      batch.add(write_line(line, edit model) + if has_return { "\r\n" } else { "\n" })
+      between_lines[batch.size] = model
+    }
+
+    write_file("whole", batch)
+    var line_number = 0
+    for size in 0..=batch.size {
+      write_file("db/pages", pages)
+      write_file("cut", batch[..size])
+      if between_lines.get(size) is some(so_far) {
+        line_number += 1
+        expect run_command("apply db", input: batch[..size]).exit_code == 0
+        expect_stored(so_far)
+        expect run_command("apply db whole").exit_code == 0
+        expect_stored(model)
+      } else {
+        refuses_batch(batch[..size], "line {line_number}: {cut_short}")
+        refuses("apply db cut", 2, "line {line_number}: {cut_short}")
+        expect files_of("db") == [pages, none, none]
+      }
+    }
   })
 }
 
