@@ -9,7 +9,6 @@ SPEC.md leaves these open. Each says what the program does meanwhile.
 - **Must each link of a big load have its own search?** It does, as SPEC.md says, so some loads take time that grows about as the square of their size. README.md has the figures. `apply` could recalculate once in place of that, but it would hold the whole graph in memory, and couldn't count promotions or searches.
 - **Must it be noticed if the disk loses all of a commit's writes?** It isn't, since the file then looks just like an older backup. Noticing would take a record of the last commit that's kept somewhere else.
 - **May a query show an edit that isn't durable yet?** Yes, if that edit was killed or failed at its commit, so a power cut can still undo it. Running the edit again settles it. Queries could sync the folder first, but would then fail where it can't be synced.
-- **Must a batch's last line end with a newline?** No. So input that's cut short is applied as far as it goes, even if `add 12 34` was cut to `add 12 3`.
 
 ## Rules that must always hold
 1. After any edit or recovery, every topic's core number is the one that a full recalculation gives.
@@ -21,6 +20,8 @@ SPEC.md leaves these open. Each says what the program does meanwhile.
 7. A damaged page is reported, and never used for an answer. That includes one that's intact but out of date.
 8. Each page has exactly one use: it's the header, holds checksums, is in one tree, or is on the free list.
 9. A redo log is only used with the page file that it was written for.
+10. Wherever a batch is cut, `apply` never makes an edit that wasn't a whole line of it.
+11. Applying a cut batch and then the whole batch leaves the same links and numbers as the whole batch alone. That takes a whole batch with no bad line: one that's refused can't undo the lines that were applied before an unseen cut.
 
 ## Other rules
 - Adding a link that's there, or removing one that isn't, succeeds and changes nothing. So an edit that failed or was interrupted can simply be run again.
@@ -30,6 +31,8 @@ SPEC.md leaves these open. Each says what the program does meanwhile.
 - A command stays with the folder that DB named when it got its turn, even if that's then moved, or DB is a link that's switched. So an edit that's running during a swap is saved in the old database.
 - DB may be a symbolic link, but the files inside it may not.
 - Lists are in increasing order of topic. `top` puts higher numbers first, and never lists a topic without links.
+- `apply` reports a batch's first bad line. A last line with no newline is reported as cut short, whatever else is wrong with it.
+- A batch's lines may end with a carriage return and a newline. A byte-order mark at its start is skipped, and one with no newline after it counts as a cut line.
 - `apply` counts a topic once for each edit that promotes, demotes or searches it.
 - The page file never shrinks. Pages that removals free are used again.
 - A page is out of date, as after a lost write, if its checksum isn't the one in the record that the header leads to. So all that a command reads is from one commit.

@@ -43,6 +43,13 @@ Build it with `stet build -o knit`. A database is a folder, and a topic is a who
 a file can't be read or written, 2 for a bad request, 3 for a damaged database, and 4 if the command
 was carried out but its output was lost. A closed pipe gives 141.
 
+Every line of a batch has to end with a newline, even the last. Otherwise the batch may have been cut
+short, so `apply` exits with 2 and saves none of it. **A cut that falls just after a newline can't be
+seen,** and the lines before it are applied. To be safe from that, write the batch to a file, and
+apply it only once it's complete:
+
+    $ write-edits > batch && ./knit apply db batch
+
 ## How it works
 
 The modules in src/, from the bottom up:
@@ -96,6 +103,12 @@ don't say that an edit finishes without a panic. One that panics saves nothing.
   steps are enough to survive a crash is only tested. So are reading a log that a crash left,
   checking that it's the page file's own, and the length that a replay first cuts the file to.
 
+**Proved of a batch** (`read_batch` in src/edits.stet), if its file doesn't change as it's read:
+- Input that stops in the middle of a line is refused, and nothing is applied until all of the input
+  has been accepted.
+- Each edit that's read was parsed from a whole line of the input, newline included. That a good
+  batch is accepted, with each line's edit read rightly and in order, is only tested.
+
 **Also proved:**
 - `verify` accepts the list of pages in use only if it has each page exactly once. Making that list
   from the trees, the free list and the record of checksums is only tested.
@@ -116,5 +129,7 @@ don't say that an edit finishes without a panic. One that panics saves nothing.
   compare with a slow model of the definition. Scripts run `verify` on graphs of up to 300,000 links.
 - That an edit is all or nothing, and is kept once it's reported. A simulated machine is killed, loses
   power or has its disk fail at each file operation, and again during recovery.
+- That a cut batch and then the whole one leave what the whole one would alone. The tests cut
+  generated batches at every byte.
 - That a command stays with one database if its folder is swapped for another.
 - Commands that run at the same time, and the rest of what `verify` checks.

@@ -1,14 +1,19 @@
-expect parse("add 1 2") == :add(Link { a: 1, b: 2 })
-expect parse(" remove\t9223372036854775807  0 ") == :remove(Link { a: Int.max_value(), b: 0 })
-expect parse("  ") is none
-expect parse("# add 1 2") is none
+expect parse("add 1 2\n") == :add(Link { a: 1, b: 2 })
+expect parse(" remove\t9223372036854775807  0 \n") == :remove(Link { a: Int.max_value(), b: 0 })
+expect parse("  \n") is none
+expect parse("# add 1 2\n") is none
 
 test "a line that isn't an edit is refused" {
-  expect parse(each("add", "add 1", "add 1 2 3", "link 1 2")) fails Problem.bad_form
+  expect parse(each("add\n", "add 1\n", "add 1 2 3\n", "link 1 2\n")) fails Problem.bad_form
 }
 
 test "a word that isn't a topic is refused" {
-  expect parse("add 1 {each("-2", "x", "2.0", "9223372036854775808")}") fails Problem.bad_topic
+  expect parse("add 1 {each("-2", "x", "2.0", "9223372036854775808")}\n") fails Problem.bad_topic
 }
 
-expect parse("add 7 007") fails Problem.self_link
+expect parse("add 7 007\n") fails Problem.self_link
+
+test "a line without its newline is refused, whatever it holds" {
+  line = each("add 1 2", "add 1 2\r", "add 1", "add 1 x", "add 7 7", "# add 1 2", " ", "\r", "")
+  expect parse(line) fails Problem.no_newline
+}

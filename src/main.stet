@@ -4,7 +4,7 @@ import io
 import system
 import ./btree
 import ./commands
-import ./edits { Edit, Problem, link }
+import ./edits { BadLine, Edit, Problem, link }
 import ./engine
 import ./graph { Topic }
 import ./mirror
@@ -33,6 +33,11 @@ claim never uses files except [
 
 claim before redo_log.RedoLog.replay(_, _, _) {
   redo_log.Draft.commit returned _ or redo_log.open_committed returned some(_)
+}
+
+// A batch is only applied once all of it has been read and accepted.
+claim before commands.apply(_, batch) {
+  any edits.read_batch(_) returned accepted { accepted == batch }
 }
 
 // Only the two edits change a tree, and nothing goes around the Mirror that their proofs follow.
@@ -90,20 +95,9 @@ const exit_damaged = 3
 const exit_output_lost = 4
 const exit_pipe_closed = 141  // as if by SIGPIPE, which is usual after `| head`
 
-data BadLine { number: Int, problem: Problem }
-
 // All of the input is read before the database is locked, so it can be piped from another command
 // on the same database.
-fn read_edits(file: cli.File?) -> List<Edit> {
-  var batch = List<Edit>(), number = 0
-  io.reader_or_stdin(file?.path()).each_line(line => {
-    number += 1
-    parsed = edits.parse(line) catch problem { fail BadLine { number, problem } }
-    if parsed is some(step) { batch.push(step) }
-  })
-
-  batch
-}
+fn read_edits(file: cli.File?) -> List<Edit> { edits.read_batch(io.reader_or_stdin(file?.path())) }
 
 fn Options.database(self, db: cli.File) -> Database {
   Database { folder: db.path(), cache_pages: @cache_pages }

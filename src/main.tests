@@ -80,7 +80,7 @@ test "a reader that goes away ends the command quietly" with scenarios {
 
 test "a batch is applied in order, from a file or standard input" with scenarios {
   with_path(() => {
-    batch = "# A triangle\nadd 1 3\r\n\nadd 3 1\nadd 4 5\nremove 4 5\nremove 3 4"
+    batch = "# A triangle\nadd 1 3\r\n\nadd 3 1\nadd 4 5\nremove 4 5\nremove 3 4\n"
     write_file("edits", batch)
     outcome = if each(true, false) {
       run_command("apply db edits")
@@ -192,6 +192,38 @@ test "wherever a batch is cut, only its whole lines count, and it can be run aga
         expect files_of("db") == [pages, none, none]
       }
     }
+  })
+}
+
+test "a byte-order mark is skipped at the start of a batch, but isn't a whole line" with scenarios {
+  with_path(() => {
+    refuses_batch("\u{feff}", "line 1: {cut_short}")
+    refuses_batch("\n\u{feff}add 1 3\n", "line 2: expected `add A B` or `remove A B`")
+    expect run_command("apply db", input: "\u{feff}add 1 3\n").exit_code == 0
+    prints("top db", "1 2\n2 2\n3 2\n")
+  })
+}
+
+test "a line that arrives in pieces is waited for" with scenarios {
+  with_path(() => {
+    process = start_command("apply db")
+    for piece in ["\u{feff}", "add 1 3", "4\r", "\nadd 1 5", "6", "\n"] {
+      process.type_text(piece)
+      expect process.wait_for_exit(1s) is none
+    }
+
+    process.close_input()
+    expect process.wait_for_exit(1m) == 0
+    prints("neighbors db 1", "2\n34\n56\n")
+  })
+}
+
+test "a bad line is reported without waiting for the rest of the batch" with scenarios {
+  with_path(() => {
+    process = start_command("apply db")
+    process.type_text("add 1\nadd 1 3")
+    expect process.wait_for_exit(1m) == 2
+    expect process.stderr() == "knit: line 1: expected `add A B` or `remove A B`\n"
   })
 }
 

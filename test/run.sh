@@ -28,6 +28,21 @@ printf '1 2\n2 2\n3 2\n' | diff - out
 expect_exit 2 "$PROGRAM" top missing
 expect_text err 'no database'
 
+# A batch that's cut off saves nothing, however many reads it takes. No cut here follows a newline,
+# since each line has 18 bytes and each cut is odd.
+awk 'BEGIN { for (i = 100000; i < 130000; i++) print "add", i, i + 1 }' > batch
+cp db/pages before
+for size in 4095 4097 65535 65537 539999; do
+  head -c "$size" batch > cut
+  for command in 'cat cut | "$PROGRAM" apply db' '"$PROGRAM" apply db < cut' '"$PROGRAM" apply db cut'
+  do
+    expect_exit 2 sh -c "$command"
+    expect_text err "line $((size / 18 + 1)): it doesn't end with a newline"
+    test ! -s out
+    cmp before db/pages
+  done
+done
+
 # An edit stands even if its output can't be written.
 if [ -w /dev/full ]; then
   expect_exit 4 sh -c '"$PROGRAM" add db 3 4 > /dev/full'
