@@ -1,14 +1,7 @@
 # Notes
 
 ## Open questions
-SPEC.md leaves these open. Each says what the program does meanwhile.
-
-- **What names a topic?** A whole number from 0 to 2^63 - 1, like a database's id. The ids may be as sparse as you like.
-- **Does a topic exist without links?** No. Nothing is stored about it, and its core number is 0.
-- **Do links have a direction or a weight?** No. Two topics are linked once or not at all, and a topic can't be linked to itself.
-- **Must each link of a big load have its own search?** It does, as SPEC.md says, so some loads take time that grows about as the square of their size. README.md has the figures. `apply` could recalculate once in place of that, but it would hold the whole graph in memory, and couldn't count promotions or searches.
-- **Must it be noticed if the disk loses all of a commit's writes?** It isn't, since the file then looks just like an older backup. Noticing would take a record of the last commit that's kept somewhere else.
-- **May a query show an edit that isn't durable yet?** Yes, if that edit was killed or failed at its commit, so a power cut can still undo it. Running the edit again settles it. Queries could sync the folder first, but would then fail where it can't be synced.
+None.
 
 ## Rules that must always hold
 1. After any edit or recovery, every topic's core number is the one that a full recalculation gives.
@@ -24,8 +17,13 @@ SPEC.md leaves these open. Each says what the program does meanwhile.
 11. Applying a cut batch and then the whole batch leaves the same links and numbers as the whole batch alone. That takes a whole batch with no bad line: one that's refused can't undo the lines that were applied before an unseen cut.
 
 ## Other rules
+- A topic is a whole number from 0 to 2^63 - 1, like a database's id. The ids may be as sparse as you like.
+- A topic without links isn't stored, and its core number is 0.
+- A link has no direction or weight. Two topics are linked once or not at all, and a topic can't be linked to itself.
+- Each link in `apply` has its own search, even where that makes a load slow. Some loads take time that grows about as the square of their size, and README.md has the figures.
 - Adding a link that's there, or removing one that isn't, succeeds and changes nothing. So an edit that failed or was interrupted can simply be run again.
 - An edit that exits with 1, or is killed, may still have been saved whole.
+- A query may show an edit that was never reported as done, because it was killed or failed at its commit, and that a power cut then undoes. Running the edit again settles it.
 - If an edit is committed but can't be copied into the page file, as on a full disk, it exits with 0 and a warning. Queries see it, and later edits fail until it can be copied.
 - A writer waits for all other commands on its database, and a reader waits for a writer, with no time limit.
 - A command stays with the folder that DB named when it got its turn, even if that's then moved, or DB is a link that's switched. So an edit that's running during a swap is saved in the old database.
@@ -37,6 +35,7 @@ SPEC.md leaves these open. Each says what the program does meanwhile.
 - The page file never shrinks. Pages that removals free are used again.
 - A page is out of date, as after a lost write, if its checksum isn't the one in the record that the header leads to. So all that a command reads is from one commit.
 - A page file that's longer than its header says is damaged, and every command reports that.
+- The loss of all of a commit's writes needn't be noticed, since the file then looks just like an older backup.
 - If the disk loses the header's write in a commit that didn't make the file longer, it's the commit's other pages that are reported. A command that reads none of them works from the commit before.
 - A database from before those records (format 1) still works. Its first edit makes it format 2, which older builds refuse, and each page is recorded from its next write on. Until then, a query can answer from an out-of-date copy of that page.
 - `init` fails where DB/pages exists but can't be opened as a database, and leaves it alone.
