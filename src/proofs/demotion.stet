@@ -54,7 +54,6 @@ proof fn fall_is_counted(links: Links, was: Standings, now: Standings, topic: To
     if other != topic { is_counted(links, now, other) }
   } by {
     core = was.core(other)
-    prove is_counted(links, was, other)
     prove now.of(other).later == later_of(links, now, other) by {
       links.count_differs(
         other,
