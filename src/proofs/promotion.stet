@@ -501,6 +501,7 @@ proof fn later_is_right(state: State, topic: Topic) {
       neighbors,
       other => state.is_candidate(other) and was.precedes(other, topic),
     )
+
     // Those that end after a candidate are the later neighbors that weren't peeled off.
     prove every other in neighbors {
       state.ends_before(topic, other) == (was.precedes(topic, other) and not state.is_peeled(other))
