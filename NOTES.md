@@ -14,30 +14,39 @@ None.
 8. Each page has exactly one use: it's the header, holds checksums, is in one tree, or is on the free list.
 9. A redo log is only used with the page file that it was written for.
 10. Wherever a batch is cut, `apply` never makes an edit that wasn't a whole line of it.
-11. Applying a cut batch and then the whole batch leaves the same links and numbers as the whole batch alone. That takes a whole batch with no bad line: one that's refused can't undo the lines that were applied before an unseen cut.
+11. Applying a cut batch and then the whole batch leaves the same links, numbers, hand links and memberships as the whole batch alone. That takes a whole batch with no bad line: one that's refused can't undo the lines that were applied before an unseen cut.
+12. After any command or recovery, two topics are linked exactly when they have a hand link or share at least the threshold's number of members.
+13. A join, a leave or a new threshold is saved with all its links and numbers, or not at all.
+14. Each link that comes or goes has its own local search, whichever command caused it. So rules 2 and 3 hold of each link, though one join can move a number by more.
+15. Only `add` makes a hand link, and only `remove` takes one away. Every link in a database from before memberships is a hand link.
+16. A build from before memberships refuses a database that has members, or a threshold other than 1.
 
 ## Other rules
 - A topic is a whole number from 0 to 2^63 - 1, like a database's id. The ids may be as sparse as you like.
-- A topic without links isn't stored, and its core number is 0.
+- A member has the same range, and is unrelated to the topic of that number. So `join 7 7` is a good line.
+- A topic without links has the core number 0, even if it has members, and `verify` doesn't count it.
+- A join or a leave should take milliseconds for a member of ten topics, even if each has 100,000 members.
 - A link has no direction or weight. Two topics are linked once or not at all, and a topic can't be linked to itself.
 - Each link in `apply` has its own search, even where that makes a load slow. Some loads take time that grows about as the square of their size, and README.md has the figures.
-- Adding a link that's there, or removing one that isn't, succeeds and changes nothing. So an edit that failed or was interrupted can simply be run again.
+- Adding a hand link or a membership that's there, removing one that isn't, or setting the threshold that's set, succeeds and changes nothing. So an edit that failed or was interrupted can simply be run again.
 - An edit that exits with 1, or is killed, may still have been saved whole.
 - A query may show an edit that was never reported as done, because it was killed or failed at its commit, and that a power cut then undoes. Running the edit again settles it.
 - If an edit is committed but can't be copied into the page file, as on a full disk, it exits with 0 and a warning. Queries see it, and later edits fail until it can be copied.
 - A writer waits for all other commands on its database, and a reader waits for a writer, with no time limit.
 - A command stays with the folder that DB named when it got its turn, even if that's then moved, or DB is a link that's switched. So an edit that's running during a swap is saved in the old database.
 - DB may be a symbolic link, but the files inside it may not.
-- Lists are in increasing order of topic. `top` puts higher numbers first, and never lists a topic without links.
+- Lists are in increasing order of topic or member. `top` puts higher numbers first, and never lists a topic without links.
 - `apply` reports a batch's first bad line. A last line with no newline is reported as cut short, whatever else is wrong with it.
 - A batch's lines may end with a carriage return and a newline. A byte-order mark at its start is skipped, and one with no newline after it counts as a cut line.
-- `apply` counts a topic once for each edit that promotes, demotes or searches it.
+- `apply` counts a topic once for each link that promotes, demotes or searches it. The links of one `join` or `leave` line are made or broken in increasing order.
+- `threshold DB N` counts only the links that came or went, so never a pair that has a hand link.
 - The page file never shrinks. Pages that removals free are used again.
 - A page is out of date, as after a lost write, if its checksum isn't the one in the record that the header leads to. So all that a command reads is from one commit.
 - A page file that's longer than its header says is damaged, and every command reports that.
 - The loss of all of a commit's writes needn't be noticed, since the file then looks just like an older backup.
 - If the disk loses the header's write in a commit that didn't make the file longer, it's the commit's other pages that are reported. A command that reads none of them works from the commit before.
 - A database from before those records (format 1) still works. Its first edit makes it format 2, which older builds refuse, and each page is recorded from its next write on. Until then, a query can answer from an out-of-date copy of that page.
+- The first join, or the first change of threshold, makes a database format 3, which older builds refuse as damaged. It stays so even if everyone leaves and the threshold goes back to 1. Until then, they can still use it.
 - `init` fails where DB/pages exists but can't be opened as a database, and leaves it alone.
 - Damage is reported, and not repaired. A backup is a copy of the whole folder, made while no edit is running.
 - A copy into a folder that's been used can leave the old DB/redo beside the new DB/pages. Every command then reports damage, and changes neither file, until that log is removed. This can't be seen if an older build wrote the log, or if the page file's header is unreadable.
