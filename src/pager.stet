@@ -15,11 +15,20 @@ const format_word = 0
 const page_count_word = 1
 const first_free_word = 2
 const commit_count_word = 3  // This keeps each header different from all the earlier ones.
+const added_roots_at = 4
 
 const format = 0x02_74_69_6e_6b  // "knit", version 2
 
 // Version 1 is the same, except that it records no checksums. The first change upgrades it.
 const first_format = 0x01_74_69_6e_6b
+
+// Version 3 also has added roots. A file only gets it once it needs them, and from then on older
+// builds refuse the file, since their edits would leave the added trees out of step.
+const extended_format = 0x03_74_69_6e_6b
+
+// The root pages of the trees that a file isn't created with.
+const added_root_count = 4
+pub type AddedRoots = [Int; added_root_count]
 
 // A free page has this mark in its first word, and the next free page in its second.
 const free_mark = -1
@@ -48,6 +57,7 @@ pub type Pager {
   checksums: Checksums,
   pub readonly page_count: Size,
   first_free: Int,
+  pub readonly added_roots: AddedRoots?,
   frames: List<Frame> = [],
   frame_by_page: Map<Int, Size> = Map(),
   clock_hand: Size = 0,
@@ -111,7 +121,7 @@ pub fn create(path: Path, blank_pages: Size) -> Bool {
   }
 
   first_block = table.save(edit page_count, (number, body) => add_page(edit bytes, number, body))
-  header = page.encode(header_page, header_of(first_block, page_count, end_of_free_list))
+  header = page.encode(header_page, header_of(first_block, page_count, end_of_free_list, none))
   folder.save(pages_name, header + bytes)
   true
 }
@@ -122,18 +132,28 @@ fn add_page(edit bytes: List<u8>, number: Int, body: Body) -> Stamp {
   checksums.stamp_of(encoded)
 }
 
-fn header_of(first_block: Body, page_count: Size, first_free: Int) -> Body {
+fn header_of(
+  first_block: Body,
+  page_count: Size,
+  first_free: Int,
+  added_roots: AddedRoots?,
+) -> Body {
   var header = first_block
   header[format_word] = format
   header[page_count_word] = page_count
   header[first_free_word] = first_free
   header[commit_count_word] += 1
+  if added_roots is some(roots) {
+    header[format_word] = extended_format
+    header[added_roots_at..][..added_root_count].copy_from(roots)
+  }
+
   header
 }
 
 fn Pager.open(cache_pages: CachePages, take files: Files) -> Pager {
   header = files.read(header_page, checksums.unrecorded)
-  is_known = header[format_word] == format or header[format_word] == first_format
+  is_known = [first_format, format, extended_format].has(header[format_word])
   if not is_known or not 0 < header[page_count_word] <= Size.largest() {
     fail Damaged { what: "the page file has an unknown format" }
   }
@@ -143,12 +163,15 @@ fn Pager.open(cache_pages: CachePages, take files: Files) -> Pager {
     fail Damaged { what: "the page file is longer than its header says" }
   }
 
+  var roots = [0; added_root_count]
+  roots.copy_from(header[added_roots_at..][..added_root_count])
   Pager {
     cache_pages,
     files,
     checksums: Checksums(header),
     page_count: header[page_count_word],
     first_free: header[first_free_word],
+    added_roots: if header[format_word] == extended_format { roots } else { none },
   }
 }
 
@@ -229,7 +252,8 @@ fn Pager.commit(edit self) {
   if @files.draft.take() is some(started) {
     var draft = started
     first_block = @checksums.save(edit @page_count, (number, body) => put(edit draft, number, body))
-    _ = put(edit draft, header_page, header_of(first_block, @page_count, @first_free))
+    header = header_of(first_block, @page_count, @first_free, @added_roots)
+    _ = put(edit draft, header_page, header)
     @files.log = draft.commit(@files.folder)
   }
 }
@@ -265,6 +289,15 @@ pub fn Pager.allocate(edit self) -> Int {
   _ = @admit(Frame { number, body: Box.of(page.blank()) })
   _ = @frame_to_edit(number)
   number
+}
+
+// Returns the added roots, and makes them as blank pages if the file has none yet.
+pub fn Pager.add_roots(edit self) -> AddedRoots {
+  if @added_roots is some(roots) { return roots }
+  var roots = [0; added_root_count]
+  for edit root in roots { root = @allocate() }
+  @added_roots = roots
+  roots
 }
 
 pub fn Pager.free(edit self, number: Int) {
