@@ -4,6 +4,7 @@ import ./order { label_limit }
 import ./page { Damaged }
 import ./pager { Pager }
 import ./recalculation
+import ./roster
 
 pub data Summary { topics: Int, links: Int, highest_core: Int, pages: Int }
 
@@ -38,6 +39,7 @@ pub fn check(edit pager: Pager) -> Summary {
 fn check_pages(edit pager: Pager) {
   var used = pager.own_pages()
   used.append(graph.checked_pages(edit pager))
+  used.append(roster.checked_pages(edit pager))
   check_uses(used, pager.page_count)
 }
 
