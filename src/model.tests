@@ -47,6 +47,46 @@ fn Model.largest_group(self, k: Int) -> List<Bool> {
   group
 }
 
+// Who is in each topic, and which pairs have a hand link. This is written from the words of the
+// ticket that added memberships, and works out every link afresh.
+pub data Site { members: List<Set<Int>>, by_hand: Model, threshold: Int = 1 }
+
+pub fn Site.new(topic_count: Size) -> Site {
+  Site { members: List.filled(topic_count, Set<Int>()), by_hand: Model.new(topic_count) }
+}
+
+pub fn Site.set_member(edit self, member: Int, topic: Int, is_in: Bool) {
+  @members[topic].retain(other => other != member)
+  if is_in { @members[topic].add(member) }
+}
+
+pub fn Site.shared(self, a: Int, b: Int) -> Int { @members[a].intersection(@members[b]).size }
+
+// Two topics are linked if they share at least the threshold's number of members, or have a hand
+// link.
+pub fn Site.graph(self) -> Model {
+  var graph = @by_hand
+  for b in 0..@members.size {
+    for a in 0..b {
+      if @shared(a, b) >= @threshold { graph.set(a, b, true) }
+    }
+  }
+
+  graph
+}
+
+// The links that just one of two graphs has, in increasing order, with the lower topic first.
+pub fn differences(first: Model, second: Model) -> List<(Int, Int)> {
+  var links = List<(Int, Int)>()
+  for a in 0..first.neighbors.size {
+    for b in a + 1..first.neighbors.size {
+      if first.has(a, b) != second.has(a, b) { links.push((a, b)) }
+    }
+  }
+
+  links
+}
+
 test "a triangle with a tail, and a topic on its own" {
   var model = Model.new(5)
   for (a, b) in [(0, 1), (1, 2), (2, 0), (2, 3)] { model.set(a, b, true) }

@@ -1,0 +1,96 @@
+import random
+import system { FakeDisk }
+import ./fixtures { with_graph }
+import ./model { Model, Site, differences }
+import ./verify
+
+with Fs, Disk, FileInfo, FileControl = FakeDisk.new()
+
+// Expects the model's links, reasons and numbers.
+fn expect_stored(edit pager: Pager, site: Site) {
+  model = site.graph()
+  for a, core in model.cores() {
+    expect graph.standing(edit pager, a).core == core
+    expect graph.neighbors(edit pager, a).map(other => Int(other)) == model.neighbors[a].sorted()
+    expect roster.members(edit pager, a).map(id => Int(id)) == site.members[a].keys().sorted()
+    for b in 0..a {
+      expect reasons(edit pager, Link { a, b })
+        == Reasons { shared: site.shared(a, b), is_by_hand: site.by_hand.has(a, b) }
+    }
+  }
+
+  _ = verify.check(edit pager)
+}
+
+// Makes one link's change in the model, and expects the search to have found what that moves.
+fn expect_search(edit model: Model, link: Link, revision: Revision, is_added: Bool) {
+  before = model.cores()
+  model.set(link.a, link.b, is_added)
+  expect revision.level == min(before[link.a], before[link.b])
+  expect revision.expanded.all(topic => before[topic] == revision.level)
+  for topic, core in model.cores() {
+    expect (core - before[topic]).abs() == revision.changed.count(other => other == topic)
+  }
+}
+
+fn check_hand_link(edit pager: Pager, edit site: Site, link: Link, is_by_hand: Bool) {
+  var model = site.graph()
+  site.by_hand.set(link.a, link.b, is_by_hand)
+  outcome = set_hand_link(edit pager, link, is_by_hand)
+  expect (outcome is :kept_by_members) == (site.shared(link.a, link.b) >= site.threshold)
+  expect (outcome is :changed(_)) == (site.graph().has(link.a, link.b) != model.has(link.a, link.b))
+  if outcome is :changed(revision) { expect_search(edit model, link, revision, is_by_hand) }
+  expect_stored(edit pager, site)
+}
+
+fn check_membership(edit pager: Pager, edit site: Site, membership: Membership, is_in: Bool) {
+  var model = site.graph()
+  was_in = site.members[membership.topic].has(membership.member)
+  site.set_member(membership.member, membership.topic, is_in)
+  outcome = set_membership(edit pager, membership, is_in)
+  expect (outcome is none) == (was_in == is_in)
+  expect_stored(edit pager, site)
+  changes = outcome else return
+
+  expect changes.map(change => (Int(change.link.a), Int(change.link.b)))
+    == differences(model, site.graph())
+  for change in changes {
+    expect_search(edit model, change.link, change.revision, is_in)
+  }
+}
+
+test "a hand link outlasts the members, whether it came before them or after" {
+  var site = Site.new(2)
+  link = Link { a: 1, b: 0 }
+  joins_first = each(0..=2)
+  with_graph((edit pager) => {
+    for topic in 0..=2 {
+      if topic == joins_first { check_hand_link(edit pager, edit site, link, true) }
+      if topic < 2 {
+        check_membership(edit pager, edit site, Membership { member: 7, topic }, true)
+      }
+    }
+
+    check_membership(edit pager, edit site, Membership { member: 7, topic: 0 }, false)
+    expect graph.has_link(edit pager, 0, 1)
+  })
+}
+
+test "random joins, leaves and hand links agree with the model" {
+  (topic_count, member_count) = each((3, 2), (6, 6), (12, 8))
+  var rng = random.new(each(1..=3)), site = Site.new(topic_count)
+  with_graph((edit pager) => {
+    for add_percent in [70, 30, 5] {
+      for _ in 0..80 {
+        (a, is_added) = (rng.below(topic_count), rng.below(100) < add_percent)
+        if rng.below(4) == 0 {
+          b = (a + 1 + rng.below(topic_count - 1)) % topic_count
+          check_hand_link(edit pager, edit site, Link { a, b }, is_added)
+        } else {
+          membership = Membership { member: rng.below(member_count), topic: a }
+          check_membership(edit pager, edit site, membership, is_added)
+        }
+      }
+    }
+  })
+}
