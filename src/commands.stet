@@ -3,8 +3,10 @@
 import ./edits { Edit }
 import ./engine { Link }
 import ./graph { Revision, Topic }
+import ./linking { Change }
 import ./order
 import ./pager { Database, Pager }
+import ./roster { Member, Membership }
 import ./verify
 
 pub fn init(folder: Path) -> Text {
@@ -12,15 +14,19 @@ pub fn init(folder: Path) -> Text {
 }
 
 pub fn add(database: Database, link: Link, explains: Bool) -> Text {
-  revision = pager.change(database, (edit pages) => engine.add(edit pages, link))
-    else return "{link.a} and {link.b} are linked already\n"
+  outcome = pager.change(database, (edit pages) => linking.set_hand_link(edit pages, link, true))
+  :changed(revision) = outcome else return "{link.a} and {link.b} are linked already\n"
   "linked {link.a} and {link.b}\n" + describe(revision, revision.level + 1, explains)
 }
 
 pub fn remove(database: Database, link: Link, explains: Bool) -> Text {
-  revision = pager.change(database, (edit pages) => engine.remove(edit pages, link))
-    else return "{link.a} and {link.b} aren't linked\n"
-  "unlinked {link.a} and {link.b}\n" + describe(revision, revision.level - 1, explains)
+  match pager.change(database, (edit pages) => linking.set_hand_link(edit pages, link, false)) {
+    :unchanged => "{link.a} and {link.b} aren't linked\n"
+    :kept_by_members => "{link.a} and {link.b} stay linked by their members\n"
+    :changed(revision) => {
+      "unlinked {link.a} and {link.b}\n" + describe(revision, revision.level - 1, explains)
+    }
+  }
 }
 
 fn describe(revision: Revision, new_core: Int, explains: Bool) -> Text {
@@ -31,6 +37,42 @@ fn describe(revision: Revision, new_core: Int, explains: Bool) -> Text {
   }
 
   for topic in revision.changed.sorted() { output.add("{topic}: {revision.level} -> {new_core}\n") }
+  output
+}
+
+pub fn join(database: Database, membership: Membership) -> Text {
+  Membership { member, topic } = membership
+  changes = pager.change(database, (edit pages) => {
+    linking.set_membership(edit pages, membership, true)
+  }) else return "member {member} is in {topic} already\n"
+
+  "member {member} joined {topic}\n" + describe_changes(changes, "linked", step: 1)
+}
+
+pub fn leave(database: Database, membership: Membership) -> Text {
+  Membership { member, topic } = membership
+  changes = pager.change(database, (edit pages) => {
+    linking.set_membership(edit pages, membership, false)
+  }) else return "member {member} isn't in {topic}\n"
+
+  "member {member} left {topic}\n" + describe_changes(changes, "unlinked", step: -1)
+}
+
+// Lists the links, and then each topic that their searches moved, with its first and last numbers.
+fn describe_changes(changes: [Change], verb: Str, step: Int) -> Text {
+  var output = "", moves = Map<Topic, (Int, Int)>()
+  for Change { link, revision } in changes {
+    output.add("{verb} {link.a} and {link.b}\n")
+    for topic in revision.changed {
+      moves.get_or_insert(topic, (revision.level, revision.level)).1 += step
+    }
+  }
+
+  for topic in moves.keys().sorted() {
+    (first, last) = moves[topic]
+    output.add("{topic}: {first} -> {last}\n")
+  }
+
   output
 }
 
@@ -56,11 +98,11 @@ pub fn apply(database: Database, batch: [Edit]) -> Text {
 
 fn apply_one(edit pages: Pager, step: Edit, edit totals: Totals) {
   outcome = match step {
-    :add(link) => engine.add(edit pages, link)
-    :remove(link) => engine.remove(edit pages, link)
+    :add(link) => linking.set_hand_link(edit pages, link, true)
+    :remove(link) => linking.set_hand_link(edit pages, link, false)
   }
 
-  revision = outcome else {
+  :changed(revision) = outcome else {
     totals.unchanged += 1
     return
   }
@@ -90,12 +132,30 @@ pub fn core(database: Database, topics: [Topic]) -> Text {
 }
 
 pub fn neighbors(database: Database, topic: Topic) -> Text {
-  var output = ""
-  for neighbor in pager.read(database, (edit pages) => graph.neighbors(edit pages, topic)) {
-    output.add("{neighbor}\n")
-  }
+  one_per_line(pager.read(database, (edit pages) => graph.neighbors(edit pages, topic)))
+}
 
+pub fn members(database: Database, topic: Topic) -> Text {
+  one_per_line(pager.read(database, (edit pages) => roster.members(edit pages, topic)))
+}
+
+pub fn topics(database: Database, member: Member) -> Text {
+  one_per_line(pager.read(database, (edit pages) => roster.topics(edit pages, member)))
+}
+
+fn one_per_line<T: Shown>(ids: [T]) -> Text {
+  var output = ""
+  for id in ids { output.add("{id}\n") }
   output
+}
+
+pub fn why(database: Database, link: Link) -> Text {
+  (is_linked, reasons) = pager.read(database, (edit pages) => {
+    (graph.has_link(edit pages, link.a, link.b), linking.reasons(edit pages, link))
+  })
+
+  state = if is_linked { "linked" } else { "not linked" }
+  "{state}, {reasons.shared} shared{if reasons.is_by_hand { ", by hand" } else { "" }}\n"
 }
 
 // Lists the topics whose number is at least `lowest`, or else those with the highest number. It

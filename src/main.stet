@@ -11,6 +11,7 @@ import ./mirror
 import ./page { Damaged }
 import ./pager { CachePages, Database, NoDatabase }
 import ./redo_log
+import ./roster { Member, Membership }
 
 // Once it's made, the page file is only changed by the replay of a log, which has to be committed.
 // And once a database is locked, none of its files is looked up by the database's path.
@@ -40,23 +41,45 @@ claim before commands.apply(_, batch) {
   any edits.read_batch(_) returned accepted { accepted == batch }
 }
 
-// Only the two edits change a tree, and nothing goes around the Mirror that their proofs follow.
+// Only the two edits change the graph's trees, and nothing goes around the Mirror that their proofs
+// follow. The roster writes to its own trees.
 claim never uses btree.Tree.put except [
   mirror.Mirror.put_link,
   mirror.Mirror.put_standing,
   mirror.Mirror.put_label,
+  roster.put_membership,
+  roster.put_pair,
 ]
 
 claim never uses btree.Tree.remove except [
   mirror.Mirror.delete_link,
   mirror.Mirror.delete_standing,
   mirror.Mirror.delete_label,
+  roster.delete_membership,
+  roster.delete_pair,
 ]
 
-claim never uses pager.Pager.frame_to_edit except [btree.Tree.put, btree.Tree.remove]
+claim never uses pager.Pager.frame_to_edit except [
+  btree.Tree.put,
+  btree.Tree.remove,
+  pager.Pager.add_roots,
+]
+
 claim never uses graph.neighbors except [mirror.Mirror.neighbors, commands.neighbors]
-claim never uses btree.Tree.put except [engine.add_link, engine.remove_link]
-claim never uses btree.Tree.remove except [engine.add_link, engine.remove_link]
+
+claim never uses btree.Tree.put except [
+  engine.add_link,
+  engine.remove_link,
+  roster.put_membership,
+  roster.put_pair,
+]
+
+claim never uses btree.Tree.remove except [
+  engine.add_link,
+  engine.remove_link,
+  roster.delete_membership,
+  roster.delete_pair,
+]
 
 // Keeps a graph of linked topics in the folder DB, with each topic's core number.
 data Options {
@@ -66,11 +89,16 @@ data Options {
 
 type Command =
   | init(db: cli.File)  // make an empty database
-  | add(db: cli.File, a: Topic, b: Topic, EditOptions)  // link two topics
-  | remove(db: cli.File, a: Topic, b: Topic, EditOptions)  // unlink two topics
+  | add(db: cli.File, a: Topic, b: Topic, EditOptions)  // link two topics by hand
+  | remove(db: cli.File, a: Topic, b: Topic, EditOptions)  // take away a hand link
+  | join(db: cli.File, member: Member, topic: Topic)  // put a member in a topic
+  | leave(db: cli.File, member: Member, topic: Topic)  // take a member out of a topic
   | apply(db: cli.File, file: cli.File?)  // make all the edits in FILE or standard input, or none
   | core(db: cli.File, topics: Topics)  // print these topics' core numbers
   | neighbors(db: cli.File, topic: Topic)  // print a topic's neighbors
+  | members(db: cli.File, topic: Topic)  // print a topic's members
+  | topics(db: cli.File, member: Member)  // print a member's topics
+  | why(db: cli.File, a: Topic, b: Topic)  // print whether two topics are linked, and why
   | top(db: cli.File, TopOptions)  // print the most tightly knit topics
   | verify(db: cli.File)  // check everything against a full recalculation
 
@@ -108,9 +136,14 @@ fn run(options: Options) -> Text {
     :init(db) => commands.init(db.path())
     :add(db, a, b, flags) => commands.add(options.database(db), link(a, b), flags.explain)
     :remove(db, a, b, flags) => commands.remove(options.database(db), link(a, b), flags.explain)
+    :join(db, member, topic) => commands.join(options.database(db), Membership { member, topic })
+    :leave(db, member, topic) => commands.leave(options.database(db), Membership { member, topic })
     :apply(db, file) => commands.apply(options.database(db), read_edits(file))
     :core(db, topics) => commands.core(options.database(db), topics)
     :neighbors(db, topic) => commands.neighbors(options.database(db), topic)
+    :members(db, topic) => commands.members(options.database(db), topic)
+    :topics(db, member) => commands.topics(options.database(db), member)
+    :why(db, a, b) => commands.why(options.database(db), link(a, b))
     :top(db, flags) => commands.top(options.database(db), flags.min)
     :verify(db) => commands.check(options.database(db))
   }

@@ -70,6 +70,79 @@ test "bad requests are refused" with scenarios {
   })
 }
 
+test "joins and leaves print their links, and each number's whole move" with scenarios {
+  scenarios.run(main, autostart: false, () => {
+    prints("init db", "created\n")
+    prints("join db 7 10", "member 7 joined 10\n")
+    prints("core db 10", "10 0\n")
+    prints("top db", "")
+    prints("verify db", "ok: 0 topics, 0 links, highest number 0, 8 pages\n")
+    prints("join db 7 2", "member 7 joined 2\nlinked 2 and 10\n2: 0 -> 1\n10: 0 -> 1\n")
+    prints(
+      "join db 7 7",
+      "member 7 joined 7\nlinked 2 and 7\nlinked 7 and 10\n2: 1 -> 2\n7: 0 -> 2\n10: 1 -> 2\n",
+    )
+    prints("join db 7 7", "member 7 is in 7 already\n")
+    prints("join db 3 7", "member 3 joined 7\n")
+    prints("members db 7", "3\n7\n")
+    prints("topics db 7", "2\n7\n10\n")
+    prints(
+      "leave db 7 7",
+      "member 7 left 7\nunlinked 2 and 7\nunlinked 7 and 10\n2: 2 -> 1\n7: 2 -> 0\n10: 2 -> 1\n",
+    )
+    prints("leave db 7 7", "member 7 isn't in 7\n")
+    prints("members db 3", "")
+    prints("topics db 2", "")
+  })
+}
+
+test "add and remove edit just the hand link" with scenarios {
+  with_path(() => {
+    for topic in [1, 2] { prints("join db 7 {topic}", "member 7 joined {topic}\n") }
+    prints("why db 2 1", "linked, 1 shared, by hand\n")
+    for _ in 0..2 {
+      prints("remove db 2 1 --explain", "2 and 1 stay linked by their members\n")
+      prints("why db 1 2", "linked, 1 shared\n")
+    }
+
+    prints("add db 2 1 --explain", "2 and 1 are linked already\n")
+    prints("leave db 7 1", "member 7 left 1\n")
+    prints("why db 1 2", "linked, 0 shared, by hand\n")
+    prints("remove db 1 2", "unlinked 1 and 2\n1: 1 -> 0\n")
+    prints("why db 1 2", "not linked, 0 shared\n")
+  })
+}
+
+test "a database that nobody has joined stays as older builds can use it" with scenarios {
+  with_path(() => {
+    before = files_of("db")
+    prints("leave db 7 1", "member 7 isn't in 1\n")
+    prints("members db 1", "")
+    prints("topics db 1", "")
+    prints("why db 1 2", "linked, 0 shared, by hand\n")
+    expect files_of("db") == before
+  })
+}
+
+test "bad requests about members are refused" with scenarios {
+  with_path(() => {
+    before = files_of("db")
+    refuses("why db 1 1", 2, "a topic can't be linked to itself")
+    refuses("join other 7 1", 2, "there's no database there; `knit init` makes one")
+    for bad in ["-1", "9223372036854775808"] {
+      for verb in ["join", "leave", "why"] {
+        expect run_command("{verb} db {bad} 1").exit_code == 2
+        expect run_command("{verb} db 1 {bad}").exit_code == 2
+      }
+
+      for verb in ["members", "topics"] { expect run_command("{verb} db {bad}").exit_code == 2 }
+    }
+
+    for verb in ["join", "leave"] { expect run_command("{verb} db 7 1 --explain").exit_code == 2 }
+    expect files_of("db") == before
+  })
+}
+
 test "a reader that goes away ends the command quietly" with scenarios {
   with_path(() => {
     process = start_command("top db")
