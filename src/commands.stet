@@ -6,7 +6,7 @@ import ./graph { Revision, Topic }
 import ./linking { Change }
 import ./order
 import ./pager { Database, Pager }
-import ./roster { Member, Membership }
+import ./roster { Member, Membership, Threshold }
 import ./verify
 
 pub fn init(folder: Path) -> Text {
@@ -74,6 +74,15 @@ fn describe_changes(changes: [Change], verb: Str, step: Int) -> Text {
   }
 
   output
+}
+
+pub fn threshold(database: Database) -> Text {
+  "{pager.read(database, (edit pages) => roster.threshold(edit pages))}\n"
+}
+
+pub fn set_threshold(database: Database, wanted: Threshold) -> Text {
+  counts = pager.change(database, (edit pages) => linking.set_threshold(edit pages, wanted))
+  "threshold {wanted}: {counts.linked} linked, {counts.unlinked} unlinked\n"
 }
 
 data Totals {

@@ -11,6 +11,9 @@ pub type Outcome = changed(Revision) | unchanged | kept_by_members
 // A link that came or went, with its lower topic first.
 pub data Change { link: Link, revision: Revision }
 
+// How many links a new threshold made and broke.
+pub data Relinked { linked: Int, unlinked: Int }
+
 pub fn set_hand_link(edit pager: Pager, link: Link, is_by_hand: Bool) -> Outcome {
   if roster.pair(edit pager, link.a, link.b) is some(reasons) {
     if reasons.is_by_hand != is_by_hand {
@@ -59,6 +62,24 @@ fn recount(edit pager: Pager, link: Link, step: Int, threshold: Threshold) -> Re
 
   if now.are_enough(threshold) == was.are_enough(threshold) { return none }
   set_link(edit pager, link, now.are_enough(threshold))
+}
+
+pub fn set_threshold(edit pager: Pager, threshold: Threshold) -> Relinked {
+  was = roster.threshold(edit pager)
+  if threshold == was { return Relinked { linked: 0, unlinked: 0 } }
+  roster.put_threshold(edit pager, threshold)
+
+  is_lower = threshold < was
+  var count = 0
+  for (a, b) in roster.pairs_sharing(edit pager, min(was, threshold), max(was, threshold)) {
+    if set_link(edit pager, Link { a, b }, is_lower) is not none { count += 1 }
+  }
+
+  if is_lower {
+    Relinked { linked: count, unlinked: 0 }
+  } else {
+    Relinked { linked: 0, unlinked: count }
+  }
 }
 
 pub fn reasons(edit pager: Pager, link: Link) -> Reasons {

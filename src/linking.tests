@@ -8,6 +8,7 @@ with Fs, Disk, FileInfo, FileControl = FakeDisk.new()
 
 // Expects the model's links, reasons and numbers.
 fn expect_stored(edit pager: Pager, site: Site) {
+  expect roster.threshold(edit pager) == site.threshold
   model = site.graph()
   for a, core in model.cores() {
     expect graph.standing(edit pager, a).core == core
@@ -59,6 +60,18 @@ fn check_membership(edit pager: Pager, edit site: Site, membership: Membership, 
   }
 }
 
+fn check_threshold(edit pager: Pager, edit site: Site, threshold: Threshold) {
+  before = site.graph()
+  site.threshold = threshold
+  links = differences(before, site.graph())
+  expect set_threshold(edit pager, threshold) == Relinked {
+    linked: links.count(((a, b)) => not before.has(a, b)),
+    unlinked: links.count(((a, b)) => before.has(a, b)),
+  }
+
+  expect_stored(edit pager, site)
+}
+
 test "a hand link outlasts the members, whether it came before them or after" {
   var site = Site.new(2)
   link = Link { a: 1, b: 0 }
@@ -76,14 +89,16 @@ test "a hand link outlasts the members, whether it came before them or after" {
   })
 }
 
-test "random joins, leaves and hand links agree with the model" {
+test "random joins, leaves, hand links and thresholds agree with the model" {
   (topic_count, member_count) = each((3, 2), (6, 6), (12, 8))
   var rng = random.new(each(1..=3)), site = Site.new(topic_count)
   with_graph((edit pager) => {
     for add_percent in [70, 30, 5] {
       for _ in 0..80 {
         (a, is_added) = (rng.below(topic_count), rng.below(100) < add_percent)
-        if rng.below(4) == 0 {
+        if rng.below(10) == 0 {
+          check_threshold(edit pager, edit site, 1 + rng.below(4))
+        } else if rng.below(4) == 0 {
           b = (a + 1 + rng.below(topic_count - 1)) % topic_count
           check_hand_link(edit pager, edit site, Link { a, b }, is_added)
         } else {

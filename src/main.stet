@@ -11,7 +11,7 @@ import ./mirror
 import ./page { Damaged }
 import ./pager { CachePages, Database, NoDatabase }
 import ./redo_log
-import ./roster { Member, Membership }
+import ./roster { Member, Membership, Threshold }
 
 // Once it's made, the page file is only changed by the replay of a log, which has to be committed.
 // And once a database is locked, none of its files is looked up by the database's path.
@@ -49,6 +49,7 @@ claim never uses btree.Tree.put except [
   mirror.Mirror.put_label,
   roster.put_membership,
   roster.put_pair,
+  roster.put_threshold,
 ]
 
 claim never uses btree.Tree.remove except [
@@ -72,6 +73,7 @@ claim never uses btree.Tree.put except [
   engine.remove_link,
   roster.put_membership,
   roster.put_pair,
+  roster.put_threshold,
 ]
 
 claim never uses btree.Tree.remove except [
@@ -93,6 +95,7 @@ type Command =
   | remove(db: cli.File, a: Topic, b: Topic, EditOptions)  // take away a hand link
   | join(db: cli.File, member: Member, topic: Topic)  // put a member in a topic
   | leave(db: cli.File, member: Member, topic: Topic)  // take a member out of a topic
+  | threshold(db: cli.File, n: Threshold?)  // print or set how many shared members link two topics
   | apply(db: cli.File, file: cli.File?)  // make all the edits in FILE or standard input, or none
   | core(db: cli.File, topics: Topics)  // print these topics' core numbers
   | neighbors(db: cli.File, topic: Topic)  // print a topic's neighbors
@@ -138,6 +141,8 @@ fn run(options: Options) -> Text {
     :remove(db, a, b, flags) => commands.remove(options.database(db), link(a, b), flags.explain)
     :join(db, member, topic) => commands.join(options.database(db), Membership { member, topic })
     :leave(db, member, topic) => commands.leave(options.database(db), Membership { member, topic })
+    :threshold(db, none) => commands.threshold(options.database(db))
+    :threshold(db, some(wanted)) => commands.set_threshold(options.database(db), wanted)
     :apply(db, file) => commands.apply(options.database(db), read_edits(file))
     :core(db, topics) => commands.core(options.database(db), topics)
     :neighbors(db, topic) => commands.neighbors(options.database(db), topic)

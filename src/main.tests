@@ -113,14 +113,48 @@ test "add and remove edit just the hand link" with scenarios {
   })
 }
 
+test "a new threshold makes and breaks links, apart from hand links" with scenarios {
+  with_path(() => {
+    prints("threshold db", "1\n")
+    prints("threshold db 3", "threshold 3: 0 linked, 0 unlinked\n")
+    for (member, topic) in [(7, 1), (7, 2), (7, 3), (7, 4), (8, 1), (8, 3)] {
+      prints("join db {member} {topic}", "member {member} joined {topic}\n")
+    }
+
+    prints("why db 3 1", "not linked, 2 shared\n")
+    prints("remove db 3 1", "3 and 1 aren't linked\n")
+    prints("threshold db 2", "threshold 2: 1 linked, 0 unlinked\n")
+    prints("top db", "1 2\n2 2\n3 2\n")
+    prints("threshold db 1", "threshold 1: 2 linked, 0 unlinked\n")
+    prints("top db", "1 3\n2 3\n3 3\n4 3\n")
+    prints("threshold db 1000000", "threshold 1000000: 0 linked, 3 unlinked\n")
+    prints("top db", "1 1\n2 1\n3 1\n4 1\n")
+    for bad in ["0", "-1", "1000001", "x"] {
+      expect run_command("threshold db {bad}").exit_code == 2
+    }
+
+    prints("threshold db", "1000000\n")
+  })
+}
+
 test "a database that nobody has joined stays as older builds can use it" with scenarios {
   with_path(() => {
     before = files_of("db")
     prints("leave db 7 1", "member 7 isn't in 1\n")
+    prints("threshold db 1", "threshold 1: 0 linked, 0 unlinked\n")
     prints("members db 1", "")
     prints("topics db 1", "")
     prints("why db 1 2", "linked, 0 shared, by hand\n")
     expect files_of("db") == before
+  })
+}
+
+test "the first member or new threshold gives a format that older builds refuse" with scenarios {
+  with_path(() => {
+    expect run_command(each("join db 7 9", "threshold db 2")).exit_code == 0
+    bytes = read_file_bytes("db/pages") else panic("init made the page file")
+    expect page.decode(0, bytes[..4096]) is some(header) and header[0] == 0x03_74_69_6e_6b
+    prints("verify db", "ok: 4 topics, 3 links, highest number 1, 8 pages\n")
   })
 }
 

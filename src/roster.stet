@@ -123,6 +123,16 @@ pub fn each_pair(edit pager: Pager, visit: fn(Topic, Topic, Reasons)) {
   })
 }
 
+// Returns the pairs without a hand link whose count of shared members is in `low..high`.
+pub fn pairs_sharing(edit pager: Pager, low: Int, high: Int) -> List<(Topic, Topic)> {
+  var found = List<(Topic, Topic)>()
+  each_pair(edit pager, (a, b, reasons) => {
+    if not reasons.is_by_hand and low <= reasons.shared < high { found.push((a, b)) }
+  })
+
+  found
+}
+
 fn pair_key(a: Topic, b: Topic) -> [Int; 2] { [min(a, b), max(a, b)] }
 
 fn reasons_of(words: [Int; 2]) -> Reasons {

@@ -80,6 +80,9 @@ fn expect_rows(edit pager: Pager, rows: Rows) {
 
   each_pair(edit pager, (a, b, reasons) => visited.push((a, b, reasons)))
   expect visited == expected
+  expect pairs_sharing(edit pager, 3, 6) == expected.filter_map(((a, b, reasons)) => {
+    if reasons.shared is 3..=5 and not reasons.is_by_hand { (a, b) } else { none }
+  })
 }
 
 test "the trees give back what was put in them, as they grow and shrink across commits" {
