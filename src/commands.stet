@@ -92,40 +92,54 @@ data Totals {
   promotions: Int = 0,
   demotions: Int = 0,
   searched: Int = 0,
+  joined: Int = 0,
+  left: Int = 0,
+  unchanged_members: Int = 0,
 }
 
-// Makes the edits one after another, each with its own search, and commits them all together.
+// Makes the edits one after another, each link with its own search, and commits them all together.
 pub fn apply(database: Database, batch: [Edit]) -> Text {
   var totals = Totals {}
   pager.change(database, (edit pages) => {
     for step in batch { apply_one(edit pages, step, edit totals) }
   })
 
-  "{totals.added} added, {totals.removed} removed, {totals.unchanged} unchanged\n"
+  var output = "{totals.added} added, {totals.removed} removed, {totals.unchanged} unchanged\n"
     + "{totals.promotions} promoted, {totals.demotions} demoted, {totals.searched} searched\n"
+  if batch.any(step => step is :join(_) | :leave(_)) {
+    output.add("{totals.joined} joined, {totals.left} left, {totals.unchanged_members} unchanged\n")
+  }
+
+  output
 }
 
 fn apply_one(edit pages: Pager, step: Edit, edit totals: Totals) {
-  outcome = match step {
-    :add(link) => linking.set_hand_link(edit pages, link, true)
-    :remove(link) => linking.set_hand_link(edit pages, link, false)
-  }
-
-  :changed(revision) = outcome else {
-    totals.unchanged += 1
-    return
-  }
-
-  totals.searched += revision.expanded.size
+  is_added = step is :add(_) | :join(_)
   match step {
-    :add(_) => {
-      totals.added += 1
-      totals.promotions += revision.changed.size
+    :add(link) | :remove(link) => match linking.set_hand_link(edit pages, link, is_added) {
+      :changed(revision) => totals.count_link(revision, is_added)
+      :unchanged | :kept_by_members => totals.unchanged += 1
     }
-    :remove(_) => {
-      totals.removed += 1
-      totals.demotions += revision.changed.size
+    :join(membership) | :leave(membership) => {
+      changes = linking.set_membership(edit pages, membership, is_added) else {
+        totals.unchanged_members += 1
+        return
+      }
+
+      if is_added { totals.joined += 1 } else { totals.left += 1 }
+      for change in changes { totals.count_link(change.revision, is_added) }
     }
+  }
+}
+
+fn Totals.count_link(edit self, revision: Revision, is_added: Bool) {
+  @searched += revision.expanded.size
+  if is_added {
+    @added += 1
+    @promotions += revision.changed.size
+  } else {
+    @removed += 1
+    @demotions += revision.changed.size
   }
 }
 

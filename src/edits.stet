@@ -1,14 +1,16 @@
-// The lines of a file of edits, such as "add 1 2" and "remove 1 2".
+// The lines of a file of edits, such as "add 1 2" and "join 7 1".
 import io
 import system
 import ./engine { Link }
 import ./graph { Topic }
+import ./roster { Member, Membership }
 
-pub type Edit = add(Link) | remove(Link)
+pub type Edit = add(Link) | remove(Link) | join(Membership) | leave(Membership)
 
 pub table Problem | message: Str {
-  bad_form        | "expected `add A B` or `remove A B`"
+  bad_form        | "expected `add A B`, `remove A B`, `join M T` or `leave M T`"
   bad_topic       | "a topic is a whole number from 0 to 9223372036854775807"
+  bad_member      | "a member is a whole number from 0 to 9223372036854775807"
   self_link       | "a topic can't be linked to itself"
   no_newline      | "it doesn't end with a newline, so the batch may have been cut short"
 }
@@ -136,10 +138,23 @@ fn parse(line: [u8]) -> Edit? {
   (some(a), some(b), none) = (words.next(), words.next(), words.next()) else fail Problem.bad_form
   if verb == "add".bytes { return :add(link(topic(a), topic(b))) }
   if verb == "remove".bytes { return :remove(link(topic(a), topic(b))) }
+  if verb == "join".bytes {
+    return :join(Membership { member: member(a), topic: topic(b) })
+  }
+
+  if verb == "leave".bytes {
+    return :leave(Membership { member: member(a), topic: topic(b) })
+  }
+
   fail Problem.bad_form
 }
 
 fn topic(word: [u8]) -> Topic {
   number = word.parse_digits(10) else fail Problem.bad_topic
   Topic.of(number) else fail Problem.bad_topic
+}
+
+fn member(word: [u8]) -> Member {
+  number = word.parse_digits(10) else fail Problem.bad_member
+  Member.of(number) else fail Problem.bad_member
 }

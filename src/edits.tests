@@ -1,5 +1,10 @@
 expect parse("add 1 2\n") == :add(Link { a: 1, b: 2 })
 expect parse(" remove\t9223372036854775807  0 \n") == :remove(Link { a: Int.max_value(), b: 0 })
+expect parse("join 7 7\n") == :join(Membership { member: 7, topic: 7 })
+
+expect parse("leave 9223372036854775807 0\r\n")
+  == :leave(Membership { member: Int.max_value(), topic: 0 })
+
 expect parse("  \n") is none
 expect parse("# add 1 2\n") is none
 
@@ -11,6 +16,15 @@ test "a word that isn't a topic is refused" {
   expect parse("add 1 {each("-2", "x", "2.0", "9223372036854775808")}\n") fails Problem.bad_topic
 }
 
+test "a join or a leave needs a member and then a topic" {
+  (verb, bad) = (each("join", "leave"), each("-2", "x", "9223372036854775808"))
+  expect parse("{verb} {bad} 1\n") fails Problem.bad_member
+  expect parse("{verb} 1 {bad}\n") fails Problem.bad_topic
+  expect parse("{verb} 1\n") fails Problem.bad_form
+  expect parse("{verb} 1 2 3\n") fails Problem.bad_form
+}
+
+expect parse("threshold 2\n") fails Problem.bad_form
 expect parse("add 7 007\n") fails Problem.self_link
 
 test "a line without its newline is refused, whatever it holds" {

@@ -5,7 +5,7 @@ import server/scenarios {
   CommandResult, check_all_or_nothing, check_concurrent, main_host, read_file_bytes, run_command,
   start_command, write_file,
 }
-import ./model { Model }
+import ./model { Site }
 import ./page
 
 fn prints(arguments: Str, stdout: Str) { expect run_command(arguments) == CommandResult { stdout } }
@@ -201,10 +201,49 @@ test "a batch is applied in order, from a file or standard input" with scenarios
   })
 }
 
+test "joins and leaves in a batch count each link that comes or goes" with scenarios {
+  with_path(() => {
+    write_file("edits", "join 7 1\njoin 7 3\nadd 1 3\nleave 7 3\nremove 1 3\njoin 7 3\nleave 7 1\n")
+    prints(
+      "apply db edits",
+      "2 added, 2 removed, 1 unchanged\n6 promoted, 6 demoted, 12 searched\n3 joined, 2 left, 0 unchanged\n",
+    )
+    write_file("edits", "leave 7 1\n")
+    prints(
+      "apply db edits",
+      "0 added, 0 removed, 0 unchanged\n0 promoted, 0 demoted, 0 searched\n0 joined, 0 left, 1 unchanged\n",
+    )
+    write_file("edits", "join 7 4\njoin x 1\n")
+    refuses("apply db edits", 2, "line 2: a member is a whole number from 0 to {Int.max_value()}")
+    prints("topics db 7", "3\n")
+  })
+}
+
+test "a batch, single edits and two thresholds work on the same memberships" with scenarios {
+  scenarios.run(main, autostart: false, () => {
+    prints("init db", "created\n")
+    prints("threshold db 2", "threshold 2: 0 linked, 0 unlinked\n")
+    input = "join 7 1\njoin 7 2\njoin 7 3\njoin 8 1\njoin 8 2\njoin 7 1\nleave 9 1\nremove 1 2\n"
+    stdout = "1 added, 0 removed, 1 unchanged\n2 promoted, 0 demoted, 2 searched\n"
+      + "5 joined, 0 left, 2 unchanged\n"
+    expect run_command("apply db", input: input) == CommandResult { stdout }
+    prints(
+      "join db 8 3",
+      "member 8 joined 3\nlinked 1 and 3\nlinked 2 and 3\n1: 1 -> 2\n2: 1 -> 2\n3: 0 -> 2\n",
+    )
+    prints("add db 3 1", "3 and 1 are linked already\n")
+    prints("leave db 7 3", "member 7 left 3\nunlinked 2 and 3\n1: 2 -> 1\n2: 2 -> 1\n3: 2 -> 1\n")
+    prints("why db 1 3", "linked, 1 shared, by hand\n")
+    prints("threshold db 1", "threshold 1: 1 linked, 0 unlinked\n")
+  })
+}
+
+const bad_form = "expected `add A B`, `remove A B`, `join M T` or `leave M T`"
+
 test "a batch with a bad line changes nothing" with scenarios {
   with_path(() => {
     write_file("edits", "add 1 3\n\nadd 1\n")
-    refuses("apply db edits", 2, "line 3: expected `add A B` or `remove A B`")
+    refuses("apply db edits", 2, "line 3: {bad_form}")
     refuses("apply db missing", 1, "\"missing\": no such file or folder")
     prints("top db", "1 1\n2 1\n3 1\n4 1\n")
   })
@@ -239,15 +278,26 @@ test "a batch that was cut off in the middle of a line is refused" with scenario
 const topics: List<Int> = [1, 2, 12, 21]
 
 type TopicIndex = Int where 0 <= it < 4
-type Line = edit_link(TopicIndex, TopicIndex, Bool) | comment | spaces | blank
+
+type Line =
+  | edit_link(TopicIndex, TopicIndex, Bool)
+  | edit_member(TopicIndex, Bool)
+  | comment
+  | spaces
+  | blank
+
 type Lines = List<(Line, Bool)> where it.size <= 6  // The Bool puts a CR before the line's LF.
 
 // Returns the line's text, and makes its edit in the model.
-fn write_line(line: Line, edit model: Model) -> Text {
+fn write_line(line: Line, edit model: Site) -> Text {
   match line {
     :edit_link(a, b, is_added) if a != b => {
-      model.set(a, b, is_added)
+      model.by_hand.set(a, b, is_added)
       "{if is_added { "add" } else { "remove" }} {topics[a]} {topics[b]}"
+    }
+    :edit_member(topic, is_in) => {
+      model.set_member(7, topic, is_in)
+      "{if is_in { "join" } else { "leave" }} 7 {topics[topic]}"
     }
     :comment => "# add 1 2"
     :spaces => " \t"
@@ -255,24 +305,29 @@ fn write_line(line: Line, edit model: Model) -> Text {
   }
 }
 
-fn expect_stored(model: Model) {
-  var numbers = ""
+fn expect_stored(site: Site) {
+  model = site.graph()
+  var numbers = "", joined = ""
   for index, core in model.cores() {
     numbers.add("{topics[index]} {core}\n")
     others = model.neighbors[index].sorted().map(other => "{topics[other]}\n")
     prints("neighbors db {topics[index]}", others.join(""))
+    if site.members[index].has(7) { joined.add("{topics[index]}\n") }
   }
 
+  prints("topics db 7", joined)
   prints("core db 1 2 12 21", numbers)
 }
 
 test "wherever a batch is cut, only its whole lines count, and it can be run again" (lines: Lines)
     with scenarios {
   scenarios.run(main, autostart: false, () => {
-    var model = Model.new(topics.size)
-    for (a, b) in [(0, 1), (0, 2), (1, 2)] { model.set(a, b, true) }
+    var model = Site.new(topics.size)
+    for (a, b) in [(0, 1), (0, 2), (1, 2)] { model.by_hand.set(a, b, true) }
+    for topic in [2, 3] { model.set_member(7, topic, true) }
     prints("init db", "created\n")
-    expect run_command("apply db", input: "add 1 2\nadd 1 12\nadd 2 12\n").exit_code == 0
+    start = "add 1 2\nadd 1 12\nadd 2 12\njoin 7 12\njoin 7 21\n"
+    expect run_command("apply db", input: start).exit_code == 0
     pages = read_file_bytes("db/pages") else panic("init made the page file")
 
     // For each cut that falls between lines, this has the links that the lines before it leave.
@@ -305,7 +360,7 @@ test "wherever a batch is cut, only its whole lines count, and it can be run aga
 test "a byte-order mark is skipped at the start of a batch, but isn't a whole line" with scenarios {
   with_path(() => {
     refuses_batch("\u{feff}", "line 1: {cut_short}")
-    refuses_batch("\n\u{feff}add 1 3\n", "line 2: expected `add A B` or `remove A B`")
+    refuses_batch("\n\u{feff}add 1 3\n", "line 2: {bad_form}")
     expect run_command("apply db", input: "\u{feff}add 1 3\n").exit_code == 0
     prints("top db", "1 2\n2 2\n3 2\n")
   })
@@ -330,7 +385,7 @@ test "a bad line is reported without waiting for the rest of the batch" with sce
     process = start_command("apply db")
     process.type_text("add 1\nadd 1 3")
     expect process.wait_for_exit(1m) == 2
-    expect process.stderr() == "knit: line 1: expected `add A B` or `remove A B`\n"
+    expect process.stderr() == "knit: line 1: {bad_form}\n"
   })
 }
 
