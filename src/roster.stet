@@ -21,7 +21,7 @@ pub fn Reasons.are_enough(self, threshold: Threshold) -> Bool {
   @is_by_hand or @shared >= threshold
 }
 
-data Trees {
+pub data Trees {
   by_topic: Tree<2, 0>,   // [topic, member]
   by_member: Tree<2, 0>,  // [member, topic]
   pairs: Tree<2, 2>,      // [lower topic, higher topic] to [shared, is_by_hand]
@@ -40,7 +40,7 @@ fn trees_at(roots: AddedRoots) -> Trees {
   }
 }
 
-fn trees_to_read(pager: Pager) -> Trees? { trees_at(try pager.added_roots) }
+pub fn trees_to_read(pager: Pager) -> Trees? { trees_at(try pager.added_roots) }
 
 fn trees_to_edit(edit pager: Pager) -> Trees { trees_at(pager.add_roots()) }
 

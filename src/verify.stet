@@ -1,10 +1,12 @@
-// Checks a whole database against a full recalculation. It holds the graph in memory.
+// Checks a whole database against a full recalculation. It holds the graph and the roster in
+// memory.
+import ./btree { Tree }
 import ./graph { Standing, Topic }
 import ./order { label_limit }
 import ./page { Damaged }
 import ./pager { Pager }
 import ./recalculation
-import ./roster
+import ./roster { Reasons }
 
 pub data Summary { topics: Int, links: Int, highest_core: Int, pages: Int }
 
@@ -27,6 +29,7 @@ pub fn check(edit pager: Pager) -> Summary {
 
   for at, others in neighbors { check_counts(standings, at, others) }
   check_order(edit pager, standings)
+  check_roster(edit pager)
   Summary {
     topics: standings.size,
     links: neighbors.sum(others => others.size) / 2,
@@ -113,6 +116,63 @@ fn check_order(edit pager: Pager, standings: Map<Topic, Standing>) {
   if indexed != standings.map((topic, standing) => graph.rank(topic, standing)).sorted() {
     fail Damaged { what: "the index of the order doesn't match the topics" }
   }
+}
+
+// Counts every pair's members again, and checks its link. A pair that shares no member has nothing
+// to check, since its link is the only record of a hand link.
+fn check_roster(edit pager: Pager) {
+  var counts = count_shared(read_memberships(edit pager)), pairs = List<(Topic, Topic, Reasons)>()
+  threshold = roster.threshold(edit pager)
+  roster.each_pair(edit pager, (a, b, reasons) => pairs.push((a, b, reasons)))
+  for (a, b, reasons) in pairs {
+    shared = counts.swap_remove((a, b)) else fail wrong(a, "has a stray count for {b}")
+    if reasons.shared != shared {
+      fail wrong(a, "has a wrong count of the members it shares with {b}")
+    }
+
+    should_be_linked = reasons.is_by_hand or shared >= threshold
+    if graph.has_link(edit pager, a, b) != should_be_linked {
+      fail wrong(a, "{if should_be_linked { "should" } else { "shouldn't" }} be linked to {b}")
+    }
+  }
+
+  for (a, b), _ in counts {
+    fail wrong(a, "has no count of the members it shares with {b}")
+  }
+}
+
+// Returns each member and topic, in increasing order.
+fn read_memberships(edit pager: Pager) -> List<(Int, Int)> {
+  trees = roster.trees_to_read(pager) else return []
+  memberships = read_keys(edit pager, trees.by_member)
+  var listed = read_keys(edit pager, trees.by_topic).map(((topic, member)) => (member, topic))
+  listed.sort()
+  if listed != memberships {
+    fail Damaged { what: "the topics' members don't match the members' topics" }
+  }
+
+  memberships
+}
+
+fn read_keys(edit pager: Pager, tree: Tree<2, 0>) -> List<(Int, Int)> {
+  var keys = List<(Int, Int)>()
+  tree.scan(edit pager, [0, 0], (key, _) => {
+    keys.push((key[0], key[1]))
+    true
+  })
+
+  keys
+}
+
+fn count_shared(memberships: [(Int, Int)]) -> Map<(Topic, Topic), Int> {
+  var counts = Map<(Topic, Topic), Int>()
+  for rows in memberships.chunks_by(((member, _)) => member) {
+    for at, (_, a) in rows {
+      for (_, b) in rows[at + 1..] { counts.increment((a, b)) }
+    }
+  }
+
+  counts
 }
 
 fn wrong(topic: Topic, problem: Str) -> Damaged { Damaged { what: "topic {topic} {problem}" } }

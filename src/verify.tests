@@ -1,8 +1,10 @@
 import system { FakeDisk }
 import ./engine { Link }
 import ./fixtures { with_graph }
+import ./linking
 import ./mirror { Mirror }
 import ./order
+import ./roster { Membership }
 
 with Fs, Disk, FileInfo, FileControl = FakeDisk.new()
 
@@ -99,5 +101,67 @@ test "a topic without links, or with a label that leaves no room, is found" {
     graph.delete_label(edit pager, 1, graph.standing(edit pager, 4).label)
     graph.put_label(edit pager, 1, label, 4)
     edit_standing(edit pager, 4, (edit standing) => standing.label = label)
+  })
+}
+
+// Member 7 is in 1, 2 and 3, and member 8 is in 1 and 2. At a threshold of 2, that links 1 and 2.
+// There's a hand link between 2 and 3.
+fn expect_found_in_roster(problem: Str, spoil: fn(edit Pager)) {
+  with_graph((edit pager) => {
+    _ = linking.set_threshold(edit pager, 2)
+    _ = linking.set_hand_link(edit pager, Link { a: 2, b: 3 }, true)
+    for (member, topic) in [(7, 1), (7, 2), (7, 3), (8, 1), (8, 2)] {
+      _ = linking.set_membership(edit pager, Membership { member, topic }, true)
+    }
+
+    expect check(edit pager) == Summary { topics: 3, links: 2, highest_core: 1, pages: 8 }
+    spoil(edit pager)
+    expect check(edit pager) fails Damaged { what } and what == problem
+  })
+}
+
+test "links that don't match the memberships, hand links and threshold are found" {
+  expect_found_in_roster("topic 1 should be linked to 2", (edit pager) => {
+    _ = engine.remove(edit pager, Link { a: 1, b: 2 })
+  })
+
+  expect_found_in_roster("topic 2 should be linked to 3", (edit pager) => {
+    _ = engine.remove(edit pager, Link { a: 2, b: 3 })
+  })
+
+  expect_found_in_roster("topic 1 shouldn't be linked to 3", (edit pager) => {
+    _ = engine.add(edit pager, Link { a: 1, b: 3 })
+  })
+
+  expect_found_in_roster("topic 1 should be linked to 3", (edit pager) => {
+    roster.put_threshold(edit pager, 1)
+  })
+
+  expect_found_in_roster("topic 1 shouldn't be linked to 2", (edit pager) => {
+    roster.put_threshold(edit pager, 3)
+  })
+}
+
+test "a membership that was saved without its counts is found" {
+  expect_found_in_roster(
+    "topic 1 has a wrong count of the members it shares with 3",
+    (edit pager) => {
+      roster.put_membership(edit pager, Membership { member: 8, topic: 3 })
+    },
+  )
+
+  expect_found_in_roster("topic 1 has no count of the members it shares with 3", (edit pager) => {
+    roster.delete_pair(edit pager, 1, 3)
+  })
+
+  expect_found_in_roster("topic 1 has a stray count for 3", (edit pager) => {
+    roster.delete_membership(edit pager, Membership { member: 7, topic: 3 })
+  })
+}
+
+test "a membership that only its topic or its member lists is found" {
+  expect_found_in_roster("the topics' members don't match the members' topics", (edit pager) => {
+    trees = roster.trees_to_read(pager) else panic("there are members")
+    each(trees.by_topic, trees.by_member).put(edit pager, [5, 6], [])
   })
 }
