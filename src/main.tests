@@ -1,11 +1,12 @@
 // These tests run the real main on a simulated machine.
+import random
 import sim
 import tasks
 import server/scenarios {
   CommandResult, check_all_or_nothing, check_concurrent, main_host, read_file_bytes, run_command,
   start_command, write_file,
 }
-import ./model { Site }
+import ./model { Site, differences }
 import ./page
 
 fn prints(arguments: Str, stdout: Str) { expect run_command(arguments) == CommandResult { stdout } }
@@ -357,6 +358,49 @@ test "wherever a batch is cut, only its whole lines count, and it can be run aga
   })
 }
 
+// Returns what a join or a leave should print after its first line.
+fn expected_changes(before: Site, after: Site, verb: Str) -> Text {
+  var output = ""
+  for (a, b) in differences(before.graph(), after.graph()) {
+    output.add("{verb} {topics[a]} and {topics[b]}\n")
+  }
+
+  was = before.graph().cores()
+  for index, core in after.graph().cores() {
+    if core != was[index] { output.add("{topics[index]}: {was[index]} -> {core}\n") }
+  }
+
+  output
+}
+
+test "random joins and leaves print what the model says" with scenarios {
+  var rng = random.new(each(1..=2)), site = Site.new(topics.size)
+  scenarios.run(main, autostart: false, () => {
+    prints("init db", "created\n")
+    for threshold in [1, 2, 1] {
+      site.threshold = threshold
+      expect run_command("threshold db {threshold}").exit_code == 0
+      for _ in 0..30 {
+        (member, index, before) = (rng.below(3), rng.below(topics.size), site)
+        is_in = not site.members[index].has(member)
+        site.set_member(member, index, is_in)
+        (verb, past, change) = if is_in {
+          ("join", "joined", "linked")
+        } else {
+          ("leave", "left", "unlinked")
+        }
+
+        prints(
+          "{verb} db {member} {topics[index]}",
+          "member {member} {past} {topics[index]}\n" + expected_changes(before, site, change),
+        )
+      }
+
+      expect_stored(site)
+    }
+  })
+}
+
 test "a byte-order mark is skipped at the start of a batch, but isn't a whole line" with scenarios {
   with_path(() => {
     refuses_batch("\u{feff}", "line 1: {cut_short}")
@@ -466,6 +510,40 @@ test "whatever fails, a batch that outgrows the cache and the file is all or not
   })
 }
 
+const roster_state: List<Text> = ["threshold db", "topics db 7", "members db 4", "why db 1 3"]
+
+fn check_roster_crashes(arguments: Str, input: Str = "") {
+  check_all_or_nothing(arguments, input, reads: state + roster_state, ignored_files: [
+    "db/redo.draft",
+  ])
+}
+
+// Member 7 is in 1 and 3, which links them.
+fn with_member(scene: fn()) {
+  with_path(() => {
+    expect run_command("apply db", input: "join 7 1\njoin 7 3\n").exit_code == 0
+    scene()
+  })
+}
+
+test "whatever fails, a join is saved with all its links and numbers or not at all" with scenarios {
+  with_member(() => check_roster_crashes("join db 7 4"))
+}
+
+test "whatever fails, a leave is saved with all its links and numbers or not at all"
+    with scenarios {
+  with_member(() => check_roster_crashes("leave db 7 1"))
+}
+
+test "whatever fails, a threshold is saved with all its links and numbers or not at all"
+    with scenarios {
+  with_member(() => check_roster_crashes("threshold db 2"))
+}
+
+test "whatever fails, the first members come with the new format or not at all" with scenarios {
+  with_path(() => check_roster_crashes("--cache-pages 6 apply db", "join 7 1\njoin 7 3\n"))
+}
+
 test "whatever fails, init makes a whole database or none" with scenarios {
   scenarios.run(main, autostart: false, () => check_crashes("init db"))
 }
@@ -486,6 +564,32 @@ test "two commands at once act as if one ran after the other" (
   with_path(() => {
     write_file("edits", "add 1 3\nremove 3 4\n")
     check_concurrent(first.arguments, second.arguments, reads: state)
+  })
+}
+
+table OnRoster | arguments: Str {
+  join         | "join db 7 4"
+  leave        | "leave db 7 1"
+  add          | "add db 1 3"
+  threshold    | "threshold db 2"
+  why          | "why db 1 3"
+}
+
+test "two commands on the same members act as if one ran after the other" (
+  first: OnRoster,
+  second: OnRoster,
+) with scenarios {
+  with_member(
+    () => check_concurrent(first.arguments, second.arguments, reads: state + roster_state)
+  )
+}
+
+test "three first joins at once lose no link" with scenarios {
+  with_path(() => {
+    outcomes = simulate(only: [], () => tasks.map_index(3, i => run_command("join db 7 {i + 5}")))
+    expect outcomes.all(outcome => outcome.exit_code == 0)
+    prints("top db", "5 2\n6 2\n7 2\n")
+    prints("verify db", "ok: 7 topics, 6 links, highest number 2, 8 pages\n")
   })
 }
 
