@@ -2,6 +2,7 @@ import random
 import system { FakeDisk }
 import ./fixtures { with_graph }
 import ./model { Model, Site, differences }
+import ./pager { Database }
 import ./verify
 
 with Fs, Disk, FileInfo, FileControl = FakeDisk.new()
@@ -108,4 +109,28 @@ test "random joins, leaves, hand links and thresholds agree with the model" {
       }
     }
   })
+}
+
+// Returns how many reads one join or leave makes.
+fn reads_of(database: Database, membership: Membership, is_in: Bool) -> Int {
+  before = Disk.read_at.calls.size
+  expect pager.change(database, (edit pages) => set_membership(edit pages, membership, is_in))
+    is not none
+  Disk.read_at.calls.size - before
+}
+
+test "a join or a leave doesn't read the topics' members" {
+  // Each topic's members fill 15 pages, and so the ten lists fill 150.
+  with_graph((edit pager) => {
+    for member in 0..2000 {
+      for topic in 0..10 {
+        _ = set_membership(edit pager, Membership { member, topic }, true)
+      }
+    }
+  })
+
+  database = Database { folder: "db", cache_pages: 1000 }
+  for is_in in [false, true] {
+    expect 0 < reads_of(database, Membership { member: 500, topic: 3 }, is_in) < 30
+  }
 }
