@@ -24,16 +24,11 @@ pub proof fn empty_is_sound(mirror: Mirror) {
 }
 
 // Returns none if the link is there already.
-pub fn add(edit pager: Pager, link: Link) -> Revision? {
-  var mirror = Mirror.new()
-  proof empty_is_sound(mirror)
-  add_link(edit pager, edit mirror, link)
-}
-
 pub fn add_link(edit pager: Pager, edit mirror: Mirror, link: Link) -> Revision? {
   proved require if mirror.agrees { is_sound(mirror) }
   claim never uses Mirror.new
   claim never uses btree.Tree.scan except [Mirror.neighbors, Mirror.next_label, Mirror.labeled]
+  claim if mirror.agrees { old mirror.agrees }
 
   // Rule 1: every number is right, and the next edit can rely on all that this one did.
   claim if succeeds and mirror.agrees {
@@ -71,16 +66,11 @@ pub fn add_link(edit pager: Pager, edit mirror: Mirror, link: Link) -> Revision?
 }
 
 // Returns none if there's no such link.
-pub fn remove(edit pager: Pager, link: Link) -> Revision? {
-  var mirror = Mirror.new()
-  proof empty_is_sound(mirror)
-  remove_link(edit pager, edit mirror, link)
-}
-
 pub fn remove_link(edit pager: Pager, edit mirror: Mirror, link: Link) -> Revision? {
   proved require if mirror.agrees { is_sound(mirror) }
   claim never uses Mirror.new
   claim never uses btree.Tree.scan except [Mirror.neighbors, Mirror.next_label, Mirror.labeled]
+  claim if mirror.agrees { old mirror.agrees }
 
   // Rule 1: every number is right, and the next edit can rely on all that this one did.
   claim if succeeds and mirror.agrees {

@@ -1,6 +1,6 @@
 import random
 import system { FakeDisk }
-import ./fixtures { with_graph }
+import ./fixtures { add, remove, with_graph }
 import ./model { Model }
 import ./order
 

@@ -1,6 +1,8 @@
 // Helpers that several modules' tests share.
 import io
-import ./graph
+import ./engine { Link }
+import ./graph { Revision }
+import ./mirror { Mirror }
 import ./pager { Database, Pager }
 
 // Runs `work` in one transaction on a new, empty graph.
@@ -8,4 +10,15 @@ pub fn with_graph(work: fn(edit Pager)) {
   io.remove_tree("db")
   expect graph.create("db")
   pager.change(Database { folder: "db", cache_pages: 1000 }, work)
+}
+
+// These two edit a link directly, whatever the roster says.
+pub fn add(edit pager: Pager, link: Link) -> Revision? {
+  var mirror = Mirror.new()
+  engine.add_link(edit pager, edit mirror, link)
+}
+
+pub fn remove(edit pager: Pager, link: Link) -> Revision? {
+  var mirror = Mirror.new()
+  engine.remove_link(edit pager, edit mirror, link)
 }

@@ -1,7 +1,8 @@
 // Keeps two topics linked exactly when they have a hand link, or share at least the threshold's
 // number of members. Each link that comes or goes is one edit of the engine, with its own search.
-import ./engine { Link }
+import ./engine { Link, is_sound }
 import ./graph { Revision, Topic }
+import ./mirror { Mirror }
 import ./pager { Pager }
 import ./roster { Membership, Reasons, Threshold }
 
@@ -14,65 +15,244 @@ pub data Change { link: Link, revision: Revision }
 // How many links a new threshold made and broke.
 pub data Relinked { linked: Int, unlinked: Int }
 
-pub fn set_hand_link(edit pager: Pager, link: Link, is_by_hand: Bool) -> Outcome {
-  if roster.pair(edit pager, link.a, link.b) is some(reasons) {
-    if reasons.is_by_hand != is_by_hand {
-      roster.put_pair(edit pager, link.a, link.b, Reasons { ..reasons, is_by_hand })
+// Rules 1 and 12. A graph with no members is in step, and each edit keeps it so.
+pub spec fn is_in_step(mirror: Mirror) -> Bool {
+  is_sound(mirror) and every a: Topic, b: Topic {
+    if a < b {
+      mirror.links.has(a, b)
+          == (has_hand_link(mirror, a, b) or mirror.memberships.shared(a, b) >= mirror.threshold)
+        and mirror.pairs.count(a, b) == mirror.memberships.shared(a, b)
     }
+  }
+}
 
-    if reasons.shared >= roster.threshold(edit pager) { return :kept_by_members }
+// A pair's row says whether it has a hand link. For a pair with no row, any link is one.
+pub spec fn has_hand_link(mirror: Mirror, a: Topic, b: Topic) -> Bool {
+  mirror.pairs.get(a, b)?.is_by_hand else mirror.links.has(a, b)
+}
+
+pub spec fn keeps_hand_links(was: Mirror, now: Mirror) -> Bool {
+  every a: Topic, b: Topic {
+    if a < b { has_hand_link(now, a, b) == has_hand_link(was, a, b) }
+  }
+}
+
+// A database from before memberships is in step, and all its links are hand links.
+pub proof fn no_members_is_in_step(mirror: Mirror) {
+  require is_sound(mirror), mirror.memberships.rows.is_empty(), mirror.pairs.rows.is_empty()
+  claim is_in_step(mirror)
+  claim every a: Topic, b: Topic { has_hand_link(mirror, a, b) == mirror.links.has(a, b) }
+}
+
+fn new_mirror() -> Mirror {
+  claim is_in_step(result)
+
+  mirror = Mirror.new()
+  proof engine.empty_is_sound(mirror)
+  proof no_members_is_in_step(mirror)
+  mirror
+}
+
+pub fn set_hand_link(edit pager: Pager, link: Link, is_by_hand: Bool) -> Outcome {
+  var mirror = new_mirror()
+  edit_hand_link(edit pager, edit mirror, link, is_by_hand)
+}
+
+pub fn edit_hand_link(
+  edit pager: Pager,
+  edit mirror: Mirror,
+  link: Link,
+  is_by_hand: Bool,
+) -> Outcome {
+  proved require if mirror.agrees { is_in_step(mirror) }
+  claim never uses Mirror.new
+  claim if succeeds and mirror.agrees { is_in_step(mirror) }
+
+  // It sets this hand link, and changes no other reason for a link.
+  claim identical(mirror.memberships, old mirror.memberships)
+    and mirror.threshold == old mirror.threshold
+  claim if succeeds and mirror.agrees {
+    every a: Topic, b: Topic {
+      if a < b {
+        has_hand_link(mirror, a, b)
+          == if joins(link, a, b) { is_by_hand } else { has_hand_link(old mirror, a, b) }
+      }
+    }
   }
 
-  :changed(set_link(edit pager, link, is_by_hand) else return :unchanged)
+  if mirror.pair(edit pager, link.a, link.b) is some(reasons) {
+    if reasons.is_by_hand != is_by_hand {
+      mirror.put_pair(edit pager, link.a, link.b, Reasons { ..reasons, is_by_hand })
+    }
+
+    if reasons.shared >= mirror.read_threshold(edit pager) { return :kept_by_members }
+  }
+
+  :changed(set_link(edit pager, edit mirror, link, is_by_hand) else return :unchanged)
+}
+
+pub spec fn joins(link: Link, a: Topic, b: Topic) -> Bool {
+  (link.a, link.b) == (a, b) or (link.a, link.b) == (b, a)
 }
 
 // Joins or leaves a topic. Returns the links that came or went, in increasing order, or none if the
 // membership was that way already.
 pub fn set_membership(edit pager: Pager, membership: Membership, is_in: Bool) -> List<Change>? {
-  topics = roster.topics(edit pager, membership.member)
-  if topics.has(membership.topic) == is_in { return none }
-  if is_in {
-    roster.put_membership(edit pager, membership)
-  } else {
-    roster.delete_membership(edit pager, membership)
+  var mirror = new_mirror()
+  edit_membership(edit pager, edit mirror, membership, is_in)
+}
+
+pub fn edit_membership(
+  edit pager: Pager,
+  edit mirror: Mirror,
+  membership: Membership,
+  is_in: Bool,
+) -> List<Change>? {
+  spec was = old mirror
+  proved require if mirror.agrees { is_in_step(mirror) }
+  claim never uses Mirror.new
+  claim if succeeds and mirror.agrees { is_in_step(mirror) }
+
+  // It sets this membership, and changes no other reason for a link.
+  claim if succeeds and mirror.agrees {
+    mirror.memberships.are_set(was.memberships, membership.member, membership.topic, is_in)
+      and (result is none) == (was.memberships.has(membership.member, membership.topic) == is_in)
+      and keeps_hand_links(was, mirror)
+      and mirror.threshold == was.threshold
   }
 
-  threshold = roster.threshold(edit pager)
+  Membership { member, topic } = membership
+  topics = mirror.topics(edit pager, member)
+  if topics.has(topic) == is_in { return none }
+  if is_in {
+    mirror.put_membership(edit pager, membership)
+  } else {
+    mirror.delete_membership(edit pager, membership)
+  }
+
+  threshold = mirror.read_threshold(edit pager)
+  step = if is_in { 1 } else { -1 }
+  spec agreed = mirror.agrees
   var changes = List<Change>()
-  for other in topics {
-    if other == membership.topic { continue }
-    link = Link { a: min(other, membership.topic), b: max(other, membership.topic) }
-    if recount(edit pager, link, if is_in { 1 } else { -1 }, threshold) is some(revision) {
+  for done, other in topics {
+    invariant if mirror.agrees {
+      agreed and follows_counts(mirror) and keeps_hand_links(was, mirror)
+    }
+
+    invariant if mirror.agrees {
+      every a: Topic, b: Topic {
+        if a < b {
+          gain = if a == topic {
+            topics[..done].count_of(b)
+          } else if b == topic {
+            topics[..done].count_of(a)
+          } else {
+            0
+          }
+
+          mirror.pairs.count(a, b) == was.pairs.count(a, b) + if is_in { gain } else { -gain }
+        }
+      }
+    }
+
+    if other == topic { continue }
+    link = Link { a: min(other, topic), b: max(other, topic) }
+    if recount(edit pager, edit mirror, link, step, threshold) is some(revision) {
       changes.push(Change { link, revision })
+    }
+  }
+
+  proof if mirror.agrees {
+    prove every a: Topic, b: Topic {
+      if a < b { mirror.pairs.count(a, b) == mirror.memberships.shared(a, b) }
+    } by {
+      if a < b {
+        mirror.memberships.shared_after_set(was.memberships, member, topic, a, b)
+      }
     }
   }
 
   changes
 }
 
+// The links match the stored counts, which a join or a leave may not have finished updating.
+spec fn follows_counts(mirror: Mirror) -> Bool {
+  is_sound(mirror) and every a: Topic, b: Topic {
+    if a < b {
+      mirror.links.has(a, b)
+        == (has_hand_link(mirror, a, b) or mirror.pairs.count(a, b) >= mirror.threshold)
+    }
+  }
+}
+
 // Adds `step` to the members that two topics share. Returns none if no link came or went.
-fn recount(edit pager: Pager, link: Link, step: Int, threshold: Threshold) -> Revision? {
-  was = reasons(edit pager, link)
+fn recount(
+  edit pager: Pager,
+  edit mirror: Mirror,
+  link: Link,
+  step: Int,
+  threshold: Threshold,
+) -> Revision? {
+  proved require if mirror.agrees { follows_counts(mirror) and threshold == mirror.threshold }
+  claim if mirror.agrees { old mirror.agrees }
+  claim if succeeds and mirror.agrees {
+    follows_counts(mirror) and keeps_hand_links(old mirror, mirror) and every a: Topic, b: Topic {
+      mirror.pairs.count(a, b)
+        == (old mirror.pairs).count(a, b) + if joins(link, a, b) { step } else { 0 }
+    }
+  }
+
+  was = read_reasons(edit pager, edit mirror, link)
   now = Reasons { ..was, shared: was.shared + step }
   if now.shared == 0 {
-    roster.delete_pair(edit pager, link.a, link.b)
+    mirror.delete_pair(edit pager, link.a, link.b)
   } else {
-    roster.put_pair(edit pager, link.a, link.b, now)
+    mirror.put_pair(edit pager, link.a, link.b, now)
   }
 
   if now.are_enough(threshold) == was.are_enough(threshold) { return none }
-  set_link(edit pager, link, now.are_enough(threshold))
+  set_link(edit pager, edit mirror, link, now.are_enough(threshold))
 }
 
 pub fn set_threshold(edit pager: Pager, threshold: Threshold) -> Relinked {
-  was = roster.threshold(edit pager)
+  var mirror = new_mirror()
+  edit_threshold(edit pager, edit mirror, threshold)
+}
+
+pub fn edit_threshold(edit pager: Pager, edit mirror: Mirror, threshold: Threshold) -> Relinked {
+  proved require if mirror.agrees { is_in_step(mirror) }
+  claim never uses Mirror.new
+  claim if succeeds and mirror.agrees { is_in_step(mirror) }
+
+  // It sets the threshold, and changes no other reason for a link.
+  claim identical(mirror.memberships, old mirror.memberships)
+  claim if succeeds and mirror.agrees {
+    mirror.threshold == threshold and keeps_hand_links(old mirror, mirror)
+  }
+
+  was = mirror.read_threshold(edit pager)
   if threshold == was { return Relinked { linked: 0, unlinked: 0 } }
-  roster.put_threshold(edit pager, threshold)
+  mirror.put_threshold(edit pager, threshold)
 
   is_lower = threshold < was
+  pairs = mirror.pairs_sharing(edit pager, min(was, threshold), max(was, threshold))
+  spec agreed = mirror.agrees
   var count = 0
-  for (a, b) in roster.pairs_sharing(edit pager, min(was, threshold), max(was, threshold)) {
-    if set_link(edit pager, Link { a, b }, is_lower) is not none { count += 1 }
+  for done, (a, b) in pairs {
+    invariant if mirror.agrees {
+      agreed and is_sound(mirror) and every low: Topic, high: Topic {
+        if low < high {
+          mirror.links.has(low, high)
+            == if pairs[..done].has((low, high)) {
+              is_lower
+            } else {
+              (old mirror.links).has(low, high)
+            }
+        }
+      }
+    }
+
+    if set_link(edit pager, edit mirror, Link { a, b }, is_lower) is not none { count += 1 }
   }
 
   if is_lower {
@@ -83,10 +263,31 @@ pub fn set_threshold(edit pager: Pager, threshold: Threshold) -> Relinked {
 }
 
 pub fn reasons(edit pager: Pager, link: Link) -> Reasons {
-  roster.pair(edit pager, link.a, link.b)
-    else Reasons { shared: 0, is_by_hand: graph.has_link(edit pager, link.a, link.b) }
+  var mirror = Mirror.new()
+  read_reasons(edit pager, edit mirror, link)
 }
 
-fn set_link(edit pager: Pager, link: Link, is_linked: Bool) -> Revision? {
-  if is_linked { engine.add(edit pager, link) } else { engine.remove(edit pager, link) }
+fn read_reasons(edit pager: Pager, edit mirror: Mirror, link: Link) -> Reasons {
+  claim if mirror.agrees { old mirror.agrees }
+  claim if succeeds and mirror.agrees {
+    result.shared == mirror.pairs.count(link.a, link.b)
+      and result.is_by_hand == has_hand_link(mirror, link.a, link.b)
+  }
+
+  mirror.pair(edit pager, link.a, link.b)
+    else Reasons { shared: 0, is_by_hand: mirror.has_link(edit pager, link.a, link.b) }
+}
+
+fn set_link(edit pager: Pager, edit mirror: Mirror, link: Link, is_linked: Bool) -> Revision? {
+  proved require if mirror.agrees { is_sound(mirror) }
+  claim if mirror.agrees { old mirror.agrees }
+  claim if succeeds and mirror.agrees {
+    is_sound(mirror) and mirror.links.are_set(old mirror.links, link.a, link.b, is_linked)
+  }
+
+  if is_linked {
+    engine.add_link(edit pager, edit mirror, link)
+  } else {
+    engine.remove_link(edit pager, edit mirror, link)
+  }
 }

@@ -7,6 +7,7 @@ import ./commands
 import ./edits { BadLine, Edit, Problem, link }
 import ./engine
 import ./graph { Topic }
+import ./linking
 import ./mirror
 import ./page { Damaged }
 import ./pager { CachePages, Database, NoDatabase }
@@ -41,23 +42,23 @@ claim before commands.apply(_, batch) {
   any edits.read_batch(_) returned accepted { accepted == batch }
 }
 
-// Only the two edits change the graph's trees, and nothing goes around the Mirror that their proofs
-// follow. The roster writes to its own trees.
+// Only the engine's two edits change the graph's trees, and nothing goes around the Mirror that the
+// proofs follow.
 claim never uses btree.Tree.put except [
   mirror.Mirror.put_link,
   mirror.Mirror.put_standing,
   mirror.Mirror.put_label,
-  roster.put_membership,
-  roster.put_pair,
-  roster.put_threshold,
+  mirror.Mirror.put_membership,
+  mirror.Mirror.put_pair,
+  mirror.Mirror.put_threshold,
 ]
 
 claim never uses btree.Tree.remove except [
   mirror.Mirror.delete_link,
   mirror.Mirror.delete_standing,
   mirror.Mirror.delete_label,
-  roster.delete_membership,
-  roster.delete_pair,
+  mirror.Mirror.delete_membership,
+  mirror.Mirror.delete_pair,
 ]
 
 claim never uses pager.Pager.frame_to_edit except [
@@ -71,16 +72,29 @@ claim never uses graph.neighbors except [mirror.Mirror.neighbors, commands.neigh
 claim never uses btree.Tree.put except [
   engine.add_link,
   engine.remove_link,
-  roster.put_membership,
-  roster.put_pair,
-  roster.put_threshold,
+  mirror.Mirror.put_membership,
+  mirror.Mirror.put_pair,
+  mirror.Mirror.put_threshold,
 ]
 
 claim never uses btree.Tree.remove except [
   engine.add_link,
   engine.remove_link,
-  roster.delete_membership,
-  roster.delete_pair,
+  mirror.Mirror.delete_membership,
+  mirror.Mirror.delete_pair,
+]
+
+// Every write is part of one of the three edits that are proved to keep the links in step.
+claim never uses btree.Tree.put except [
+  linking.edit_hand_link,
+  linking.edit_membership,
+  linking.edit_threshold,
+]
+
+claim never uses btree.Tree.remove except [
+  linking.edit_hand_link,
+  linking.edit_membership,
+  linking.edit_threshold,
 ]
 
 // Keeps a graph of linked topics in the folder DB, with each topic's core number.

@@ -7,6 +7,8 @@
 // so for those that the trees really have. A Mirror costs nothing as the program runs.
 import ./graph { Standing, Topic }
 import ./pager { Pager }
+import ./roster { Member, Membership, Reasons, Threshold }
+import ./sharing { Memberships, Pairs }
 import ./snapshot { Index, Links, Standings }
 
 // It can't be copied, since a write through a copy would change a tree behind the proofs' back.
@@ -14,6 +16,9 @@ pub unique type Mirror {
   pub readonly links: ProofOnly<Links>,
   pub readonly standings: ProofOnly<Standings>,
   pub readonly index: ProofOnly<Index>,
+  pub readonly memberships: ProofOnly<Memberships>,
+  pub readonly pairs: ProofOnly<Pairs>,
+  pub readonly threshold: ProofOnly<Threshold>,
   pub readonly agrees: ProofOnly<Bool>,
   pub readonly listed: ProofOnly<List<Topic>>,  // the topics whose neighbors have been read
 }
@@ -24,11 +29,16 @@ pub fn Mirror.new() -> Mirror {
     and result.links.rows.is_empty()
     and result.standings.rows.is_empty()
     and result.index.rows.is_empty()
+    and result.memberships.rows.is_empty()
+    and result.pairs.rows.is_empty()
 
   Mirror {
     links: proof_only(Links { rows: SpecSet<(Topic, Topic)>() }),
     standings: proof_only(Standings { rows: SpecMap<Topic, Standing>() }),
     index: proof_only(Index { rows: SpecMap<(Int, Int), Topic>() }),
+    memberships: proof_only(Memberships { rows: SpecSet<(Member, Topic)>() }),
+    pairs: proof_only(Pairs { rows: SpecMap<(Topic, Topic), Reasons>() }),
+    threshold: proof_only(1),
     agrees: proof_only(true),
     listed: proof_only([]),
   }
@@ -168,4 +178,105 @@ pub inline fn Mirror.labeled(
   found = graph.labeled(edit pager, core, from, to)
   @agrees = proof_only(@agrees and @index.is_range(core, from, to, found))
   found
+}
+
+pub inline fn Mirror.topics(edit self, edit pager: Pager, member: Member) -> List<Topic> {
+  claim if succeeds {
+    @agrees == (old @agrees and @memberships.are_listed(member, result))
+  }
+
+  claim if succeeds { roster.topics(_, member) returned result }
+
+  found = roster.topics(edit pager, member)
+  @agrees = proof_only(@agrees and @memberships.are_listed(member, found))
+  found
+}
+
+pub inline fn Mirror.put_membership(edit self, edit pager: Pager, row: Membership) {
+  claim if succeeds {
+    @memberships.are_set(old @memberships, row.member, row.topic, true)
+  }
+
+  claim if succeeds { roster.put_membership(_, row) returned _ }
+
+  roster.put_membership(edit pager, row)
+  @memberships =
+    proof_only(Memberships { rows: @memberships.rows.with_key((row.member, row.topic)) })
+}
+
+pub inline fn Mirror.delete_membership(edit self, edit pager: Pager, row: Membership) {
+  claim if succeeds {
+    @memberships.are_set(old @memberships, row.member, row.topic, false)
+  }
+
+  claim if succeeds { roster.delete_membership(_, row) returned _ }
+
+  roster.delete_membership(edit pager, row)
+  @memberships =
+    proof_only(Memberships { rows: @memberships.rows.without((row.member, row.topic)) })
+}
+
+pub inline fn Mirror.pair(edit self, edit pager: Pager, a: Topic, b: Topic) -> Reasons? {
+  claim if succeeds { @agrees == (old @agrees and result == @pairs.get(a, b)) }
+  claim if succeeds { roster.pair(_, a, b) returned result }
+
+  found = roster.pair(edit pager, a, b)
+  @agrees = proof_only(@agrees and found == @pairs.get(a, b))
+  found
+}
+
+pub inline fn Mirror.put_pair(edit self, edit pager: Pager, a: Topic, b: Topic, reasons: Reasons) {
+  claim if succeeds {
+    identical(@pairs.rows, (old @pairs).rows.with_entry((min(a, b), max(a, b)), reasons))
+  }
+
+  claim if succeeds { roster.put_pair(_, a, b, reasons) returned _ }
+
+  roster.put_pair(edit pager, a, b, reasons)
+  @pairs = proof_only(Pairs { rows: @pairs.rows.with_entry((min(a, b), max(a, b)), reasons) })
+}
+
+pub inline fn Mirror.delete_pair(edit self, edit pager: Pager, a: Topic, b: Topic) {
+  claim if succeeds {
+    identical(@pairs.rows, (old @pairs).rows.without((min(a, b), max(a, b))))
+  }
+
+  claim if succeeds { roster.delete_pair(_, a, b) returned _ }
+
+  roster.delete_pair(edit pager, a, b)
+  @pairs = proof_only(Pairs { rows: @pairs.rows.without((min(a, b), max(a, b))) })
+}
+
+pub inline fn Mirror.pairs_sharing(
+  edit self,
+  edit pager: Pager,
+  low: Int,
+  high: Int,
+) -> List<(Topic, Topic)> {
+  claim if succeeds {
+    @agrees == (old @agrees and @pairs.are_listed(low, high, result))
+  }
+
+  claim if succeeds { roster.pairs_sharing(_, low, high) returned result }
+
+  found = roster.pairs_sharing(edit pager, low, high)
+  @agrees = proof_only(@agrees and @pairs.are_listed(low, high, found))
+  found
+}
+
+pub inline fn Mirror.read_threshold(edit self, edit pager: Pager) -> Threshold {
+  claim if succeeds { @agrees == (old @agrees and result == @threshold) }
+  claim if succeeds { roster.threshold(_) returned result }
+
+  found = roster.threshold(edit pager)
+  @agrees = proof_only(@agrees and found == @threshold)
+  found
+}
+
+pub inline fn Mirror.put_threshold(edit self, edit pager: Pager, threshold: Threshold) {
+  claim if succeeds { @threshold == threshold }
+  claim if succeeds { roster.put_threshold(_, threshold) returned _ }
+
+  roster.put_threshold(edit pager, threshold)
+  @threshold = proof_only(threshold)
 }

@@ -153,8 +153,7 @@ pub proof fn Links.count_after_set(
   )
 }
 
-proof fn count_apart(topics: [Topic], odd: Topic, f: fn(Topic) -> Bool) {
-  claim topics.count(f)
-    == topics.count(other => other != odd and f(other))
-      + if f(odd) { topics.count_of(odd) } else { 0 }
+pub proof fn count_apart<T: Exact + Equal>(xs: [T], odd: T, f: fn(T) -> Bool) {
+  claim xs.count(f)
+    == xs.count(other => other != odd and f(other)) + if f(odd) { xs.count_of(odd) } else { 0 }
 }

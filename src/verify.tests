@@ -11,7 +11,7 @@ with Fs, Disk, FileInfo, FileControl = FakeDisk.new()
 // Builds the triangle 1, 2, 3 with the tail 4, spoils it, and expects the check to say how.
 fn expect_found(problem: Str, spoil: fn(edit Pager)) {
   with_graph((edit pager) => {
-    for (a, b) in [(1, 2), (2, 3), (3, 1), (3, 4)] { _ = engine.add(edit pager, Link { a, b }) }
+    for (a, b) in [(1, 2), (2, 3), (3, 1), (3, 4)] { _ = fixtures.add(edit pager, Link { a, b }) }
     expect check(edit pager) == Summary { topics: 4, links: 4, highest_core: 2, pages: 4 }
     spoil(edit pager)
     expect check(edit pager) fails Damaged { what } and what == problem
@@ -58,7 +58,7 @@ test "bookkeeping that would mislead a later search is found" {
 
 test "a topic with more later neighbors than its number is found" {
   expect_found("topic 4 is too early in the order", (edit pager) => {
-    _ = engine.add(edit pager, Link { a: 4, b: 5 })
+    _ = fixtures.add(edit pager, Link { a: 4, b: 5 })
     var mirror = Mirror.new()
     order.move(edit pager, edit mirror, [4], 1, :first)
     edit_standing(edit pager, 4, (edit standing) => standing.later = 2)
@@ -122,15 +122,15 @@ fn expect_found_in_roster(problem: Str, spoil: fn(edit Pager)) {
 
 test "links that don't match the memberships, hand links and threshold are found" {
   expect_found_in_roster("topic 1 should be linked to 2", (edit pager) => {
-    _ = engine.remove(edit pager, Link { a: 1, b: 2 })
+    _ = fixtures.remove(edit pager, Link { a: 1, b: 2 })
   })
 
   expect_found_in_roster("topic 2 should be linked to 3", (edit pager) => {
-    _ = engine.remove(edit pager, Link { a: 2, b: 3 })
+    _ = fixtures.remove(edit pager, Link { a: 2, b: 3 })
   })
 
   expect_found_in_roster("topic 1 shouldn't be linked to 3", (edit pager) => {
-    _ = engine.add(edit pager, Link { a: 1, b: 3 })
+    _ = fixtures.add(edit pager, Link { a: 1, b: 3 })
   })
 
   expect_found_in_roster("topic 1 should be linked to 3", (edit pager) => {
