@@ -15,7 +15,7 @@ pub data Change { link: Link, revision: Revision }
 // How many links a new threshold made and broke.
 pub data Relinked { linked: Int, unlinked: Int }
 
-// Rules 1 and 12. A graph with no members is in step, and each edit keeps it so.
+// Rules 1 and 12 in NOTES.md. A sound graph with no members is in step, and each edit keeps it so.
 pub spec fn is_in_step(mirror: Mirror) -> Bool {
   is_sound(mirror) and every a: Topic, b: Topic {
     if a < b {
@@ -48,6 +48,8 @@ fn new_mirror() -> Mirror {
   claim is_in_step(result)
 
   mirror = Mirror.new()
+
+  // It has no rows, so it's an empty graph with no members.
   proof engine.empty_is_sound(mirror)
   proof no_members_is_in_step(mirror)
   mirror

@@ -71,7 +71,10 @@ pub proof fn Memberships.shared_after_set(
         (a == topic and was.has(member, b)) or (b == topic and was.has(member, a))
       )
 
+  // Apart from this member's own row, the same rows are counted before and after.
   odd = (member, a)
+
+  // The count now, and then the count before.
   count_apart(@rows.keys(), odd, row => row.1 == a and @has(row.0, b))
   count_apart(was.rows.keys(), odd, row => row.1 == a and was.has(row.0, b))
   same_count(
