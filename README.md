@@ -4,9 +4,12 @@ knit keeps a graph of linked topics on disk, with each topic's *core number*: th
 it belongs to a group where everyone has at least k links inside the group. Adding or removing a
 link revises only nearby topics, and the link and its revisions commit together through a redo log.
 
+It also keeps each topic's members. Two topics are linked if they share at least the database's
+*threshold* of members, which is 1 at first, or if they have a *hand link*, which `add` makes.
+
 ## Using it
 
-Build it with `stet build -o knit`. A database is a folder, and a topic is a whole number.
+Build it with `stet build -o knit`. A database is a folder, and topics and members are whole numbers.
 
     $ ./knit init db
     created
@@ -28,16 +31,30 @@ Build it with `stet build -o knit`. A database is a folder, and a topic is a who
     4: 1 -> 0
     $ ./knit verify db
     ok: 3 topics, 3 links, highest number 2, 4 pages
+    $ ./knit join db 7 3
+    member 7 joined 3
+    $ ./knit join db 7 4
+    member 7 joined 4
+    linked 3 and 4
+    4: 0 -> 1
+    $ ./knit why db 3 4
+    linked, 1 shared
+    $ ./knit threshold db 2
+    threshold 2: 0 linked, 1 unlinked
 
 | Command | What it does |
 |-|-|
 | `init DB` | Makes an empty database, unless there's one there |
-| `add DB A B`, `remove DB A B` | Edits one link, and prints the numbers that changed. `--explain` also prints the topics that the search expanded through |
-| `apply DB [FILE]` | Makes the edits in FILE or standard input, all or none. A line is `add A B`, `remove A B`, a `#` comment or blank |
+| `add DB A B`, `remove DB A B` | Makes or takes away a hand link, and prints the numbers that changed. A pair that its members link stays linked. `--explain` also prints the topics that the search expanded through |
+| `join DB MEMBER TOPIC`, `leave DB MEMBER TOPIC` | Edits one membership, and prints the links and numbers that changed |
+| `threshold DB [N]` | Prints the threshold, or sets it to N (1 to 1000000) and makes and breaks links to match |
+| `apply DB [FILE]` | Makes the edits in FILE or standard input, all or none. A line is `add A B`, `remove A B`, `join M T`, `leave M T`, a `#` comment or blank |
 | `core DB TOPIC...` | Prints each topic with its number |
 | `neighbors DB TOPIC` | Prints the topics that it's linked to |
+| `members DB TOPIC`, `topics DB MEMBER` | Prints a topic's members, or a member's topics |
+| `why DB A B` | Prints whether two topics are linked, how many members they share, and whether they have a hand link |
 | `top DB [--min K]` | Prints the topics with the highest number, or all those with at least K |
-| `verify DB` | Checks that every page is intact, up to date and has one use, and compares every number with a full recalculation |
+| `verify DB` | Checks that every page is intact, up to date and has one use, compares every number with a full recalculation, and checks the links against the memberships, hand links and threshold |
 
 `--cache-pages N` sets how many 4 KB pages stay in memory (32,768 by default). The exit code is 1 if
 a file can't be read or written, 2 for a bad request, 3 for a damaged database, and 4 if the command
@@ -49,6 +66,9 @@ seen,** and the lines before it are applied. To be safe from that, write the bat
 apply it only once it's complete:
 
     $ write-edits > batch && ./knit apply db batch
+
+A database from before memberships works as it is, and all its links are hand links. Once it has had a
+member or another threshold, older builds refuse it.
 
 ## How it works
 
@@ -62,11 +82,17 @@ The modules in src/, from the bottom up:
 - **btree, graph, order:** three B+trees hold the neighbor lists, the numbers, and an order in which
   the topics could be peeled off. The order lets most searches stop after a few topics.
 - **promotion, demotion, engine:** the local searches, and the edits that start them.
+- **roster:** four more trees, made when they're first needed, hold the memberships by topic and by
+  member, the threshold, and a row for each pair of topics that share a member. That row has their
+  count, and says whether they have a hand link. Any other pair's link is a hand link, so `verify`
+  has nothing to check it against.
+- **linking:** joins, leaves, hand links and thresholds, which call the engine for each link that
+  comes or goes.
 - **recalculation, verify:** the full recalculation, which edits never use.
 
-Three more modules are only for the proofs, and cost nothing as it runs. **snapshot** has the trees'
-rows as values, **mirror** follows an edit's reads and writes in those, and **cores** defines a core
-number. The searches' lemmas are in src/proofs/.
+Four more modules are only for the proofs, and cost nothing as it runs. **snapshot** and **sharing**
+have the trees' rows as values, **mirror** follows an edit's reads and writes in those, and **cores**
+defines a core number. The searches' lemmas are in src/proofs/.
 
 On a graph of 200,000 topics and a million links, with a few very popular topics, the file is 66 MB.
 One edit took 2 ms, `verify` 0.5 s, and loading all the links 16 s and 100 MB of memory. Links drawn
@@ -75,22 +101,43 @@ took 8 s, and a million 7 minutes. The worst case found is a topic that's linked
 pairs, newest first, since each link then reads all its neighbors: 12,500 pairs took 9 s, and 25,000
 took 36 s.
 
-The cache doesn't limit what one search, a batch's input, a command's output or `verify` holds in
-memory, nor the record of checksums, which is at most 4 KB for each MB of file.
+A join or a leave updates one count for each of the member's other topics, and never reads a topic's
+members. With ten topics of 100,000 members each, one took 2 ms. A million memberships among 200,000
+topics loaded in 6 s at a threshold of 2, and took 125 MB. Lowering that to 1 made 1.6 million links
+in 16 s. A new threshold reads every pair's count.
+
+A member of very many topics is costly. The counts grow as the square of their topics, whatever the
+threshold: 5 MB with the links for 300 topics, and 290 MB without them for 3,000. Making or breaking
+all of those links grows as the cube: 1.5 s for 300 topics, and about a minute for 1,000. So set the
+threshold before you load the members.
+
+The cache doesn't limit what one search, a batch's input, a command's output, a new threshold's list
+of links or `verify` holds in memory, nor the record of checksums, which is at most 4 KB for each MB
+of file.
 
 ## What's proved, and what isn't
 
-**Proved of each edit that finishes** (`add_link` and `remove_link` in src/engine.stet):
+**Proved of each link that's added or removed,** whichever command caused it (`add_link` and
+`remove_link` in src/engine.stet):
 - Afterward, every topic's number meets the definition above, and no other link has changed.
 - A number moves by one at most: up if a link was added, and down if it was removed. The topics
   that the edit returns as changed are exactly those that moved.
 - The search reads the neighbors only of topics whose number was the lower of the link's two ends,
   and of each at most once.
 
-Those proofs cover both searches and the upkeep of the order, and no other code changes a tree. They
-start from a sound graph, which an empty one is and each edit leaves. They stop at the trees: they
-hold if each read in src/graph.stet gives back what was written there, which is only tested. They
-don't say that an edit finishes without a panic. One that panics saves nothing.
+**Proved of each `add`, `remove`, join, leave and new threshold** (the three `edit_` functions in
+src/linking.stet):
+- Afterward, two topics are linked exactly when they have a hand link, or at least the threshold's
+  number of members are in both. Each pair's stored count is right, and so is every topic's number.
+- It sets the one hand link, membership or threshold that it was given, and changes no other.
+- Links change only through the two functions above, so each has its own search.
+
+Those proofs cover both searches and the upkeep of the order, and no other code writes to a tree. They
+start from a sound graph whose links match its members. An empty one is that, and so is a sound one
+from before memberships, and each edit leaves one. They stop at the trees: they hold if each read in
+src/graph.stet and src/roster.stet gives back what was written there, which is only tested. They
+don't say that an edit finishes without a panic or a failure. One that doesn't finish saves nothing.
+Which links a join, a leave or a new threshold reports is only tested.
 
 **Proved of the files:**
 - `init` doesn't save over a page file that it finds. After that, the file is only changed by the
@@ -126,10 +173,15 @@ don't say that an edit finishes without a panic. One that panics saves nothing.
 - That the trees give back what was written, through a small cache and across commits. The tests
   compare them with plain maps.
 - That edits finish, and what the commands print. After each of thousands of random edits, the tests
-  compare with a slow model of the definition. Scripts run `verify` on graphs of up to 300,000 links.
-- That an edit is all or nothing, and is kept once it's reported. A simulated machine is killed, loses
-  power or has its disk fail at each file operation, and again during recovery.
+  compare with a slow model of the definition. Scripts run `verify` on graphs of up to 300,000 links,
+  and on a million memberships.
+- That an edit is all or nothing, and is kept once it's reported. That includes a join, a leave and a
+  new threshold. A simulated machine is killed, loses power or has its disk fail at each file
+  operation, and again during recovery.
 - That a cut batch and then the whole one leave what the whole one would alone. The tests cut
   generated batches at every byte.
+- That `members` and `topics` list the same memberships, and that a join reads few pages.
+- That a database gets format 3 with its first member or new threshold, and not before. Older builds
+  refuse any format above 2.
 - That a command stays with one database if its folder is swapped for another.
 - Commands that run at the same time, and the rest of what `verify` checks.
