@@ -167,7 +167,10 @@ fn Search.expand(edit self, edit pager: Pager, edit mirror: Mirror, topic: Topic
   neighbors = mirror.neighbors(edit pager, topic)
   for at, neighbor in neighbors {
     invariant every seen, _ in @visits { (old @visits).has(seen) or was_found_at(seen, @level) }
-    invariant if mirror.agrees { old mirror.agrees and @links.are_listed(topic, neighbors) }
+
+    // On a line of its own, this keeps the proof of the claim above short.
+    invariant if mirror.agrees { old mirror.agrees }
+    invariant if mirror.agrees { @links.are_listed(topic, neighbors) }
     invariant if mirror.agrees { @is_queued(topic) }
     invariant if mirror.agrees {
       @state().has_told(before, topic, ahead) and @visits.get(topic) == before.visits.get(topic)
