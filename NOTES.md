@@ -1,7 +1,7 @@
 # Notes
 
 ## Open questions
-None.
+- **Should rule 11 give way for batches with a `merge` line?** The ticket has `apply` take merges in order among the other lines, but some such batches end differently when they're sent again after a cut. `merge 1 2` and then `join 7 1` leaves member 7 in topic 1, and a second run moves them to 2. The ticket doesn't name rule 11, so the rule stands, and `apply` refuses just the batches whose second run would change a membership. The site then has to send that merge in a batch of its own. Taking them all would need the rule dropped, or a way to see every cut, such as a closing line.
 
 ## Rules that must always hold
 1. After any edit or recovery, every topic's core number is the one that a full recalculation gives.
@@ -20,12 +20,17 @@ None.
 14. Each link that comes or goes has its own local search, whichever command caused it. So rules 2 and 3 hold of each link, though one join can move a number by more.
 15. Only `add` makes a hand link, and only `remove` takes one away. Every link in a database from before memberships is a hand link.
 16. A build from before memberships refuses a database that has members, or a threshold other than 1.
+17. After a merge, FROM has no members, INTO has everyone that either had, and no other membership has changed.
+18. A merge is saved with all its links and numbers, or not at all.
 
 ## Other rules
 - A topic is a whole number from 0 to 2^63 - 1, like a database's id. The ids may be as sparse as you like.
 - A member has the same range, and is unrelated to the topic of that number. So `join 7 7` is a good line.
 - A topic without links has the core number 0, even if it has members, and `verify` doesn't count it.
 - A join or a leave should take milliseconds for a member of ten topics, even if each has 100,000 members.
+- Merging a topic of 100,000 members should take a few seconds at most, if each is in about ten topics and few links change.
+- A merge leaves hand links where they are, and FROM can be joined again. Merging a topic with no members succeeds and changes nothing, and a topic can't be merged into itself.
+- `merge` lists the links that went, then those that came, and then the topics whose number ends up different. A number that falls and comes back isn't listed.
 - A link has no direction or weight. Two topics are linked once or not at all, and a topic can't be linked to itself.
 - Each link in `apply` has its own search, even where that makes a load slow. Some loads take time that grows about as the square of their size, and README.md has the figures.
 - Adding a hand link or a membership that's there, removing one that isn't, or setting the threshold that's set, succeeds and changes nothing. So an edit that failed or was interrupted can simply be run again.
@@ -37,8 +42,10 @@ None.
 - DB may be a symbolic link, but the files inside it may not.
 - Lists are in increasing order of topic or member. `top` puts higher numbers first, and never lists a topic without links.
 - `apply` reports a batch's first bad line. A last line with no newline is reported as cut short, whatever else is wrong with it.
+- Once all its lines are well formed, a batch is refused if running it twice would leave other memberships than running it once. That depends on who is in the topics at the time. The line that's named is a merge that would move someone in just one of the two runs.
 - A batch's lines may end with a carriage return and a newline. A byte-order mark at its start is skipped, and one with no newline after it counts as a cut line.
 - `apply` counts a topic once for each link that promotes, demotes or searches it. The links of one `join` or `leave` line are made or broken in increasing order.
+- In `apply`'s totals, a `merge` line counts as `leave M FROM` and then `join M INTO` for each member that FROM has by then, in increasing order. A batch with one always prints the third line.
 - `threshold DB N` counts only the links that came or went, so never a pair that has a hand link.
 - The page file never shrinks. Pages that removals free are used again.
 - A page is out of date, as after a lost write, if its checksum isn't the one in the record that the header leads to. So all that a command reads is from one commit.
