@@ -46,7 +46,7 @@ pub fn join(database: Database, membership: Membership) -> Text {
     linking.set_membership(edit pages, membership, true)
   }) else return "member {member} is in {topic} already\n"
 
-  "member {member} joined {topic}\n" + describe_changes(changes, "linked", step: 1)
+  "member {member} joined {topic}\n" + describe_changes(changes)
 }
 
 pub fn leave(database: Database, membership: Membership) -> Text {
@@ -55,13 +55,14 @@ pub fn leave(database: Database, membership: Membership) -> Text {
     linking.set_membership(edit pages, membership, false)
   }) else return "member {member} isn't in {topic}\n"
 
-  "member {member} left {topic}\n" + describe_changes(changes, "unlinked", step: -1)
+  "member {member} left {topic}\n" + describe_changes(changes)
 }
 
 // Lists the links, and then each topic that their searches moved, with its first and last numbers.
-fn describe_changes(changes: [Change], verb: Str, step: Int) -> Text {
+fn describe_changes(changes: [Change]) -> Text {
   var output = "", moves = Map<Topic, (Int, Int)>()
-  for Change { link, revision } in changes {
+  for Change { link, is_added, revision } in changes {
+    (verb, step) = if is_added { ("linked", 1) } else { ("unlinked", -1) }
     output.add("{verb} {link.a} and {link.b}\n")
     for topic in revision.changed {
       moves.get_or_insert(topic, (revision.level, revision.level)).1 += step
@@ -127,7 +128,7 @@ fn apply_one(edit pages: Pager, step: Edit, edit totals: Totals) {
       }
 
       if is_added { totals.joined += 1 } else { totals.left += 1 }
-      for change in changes { totals.count_link(change.revision, is_added) }
+      for change in changes { totals.count_link(change.revision, change.is_added) }
     }
   }
 }

@@ -10,7 +10,7 @@ import ./roster { Membership, Reasons, Threshold }
 pub type Outcome = changed(Revision) | unchanged | kept_by_members
 
 // A link that came or went, with its lower topic first.
-pub data Change { link: Link, revision: Revision }
+pub data Change { link: Link, is_added: Bool, revision: Revision }
 
 // How many links a new threshold made and broke.
 pub data Relinked { linked: Int, unlinked: Int }
@@ -160,7 +160,7 @@ pub fn edit_membership(
     if other == topic { continue }
     link = Link { a: min(other, topic), b: max(other, topic) }
     if recount(edit pager, edit mirror, link, step, threshold) is some(revision) {
-      changes.push(Change { link, revision })
+      changes.push(Change { link, is_added: is_in, revision })
     }
   }
 

@@ -57,6 +57,7 @@ fn check_membership(edit pager: Pager, edit site: Site, membership: Membership, 
   expect changes.map(change => (Int(change.link.a), Int(change.link.b)))
     == differences(model, site.graph())
   for change in changes {
+    expect change.is_added == is_in
     expect_search(edit model, change.link, change.revision, is_in)
   }
 }
