@@ -3,6 +3,7 @@
 import ./engine { Link, is_sound }
 import ./graph { Revision, Topic }
 import ./mirror { Mirror }
+import ./page { Damaged }
 import ./pager { Pager }
 import ./roster { Membership, Reasons, Threshold }
 
@@ -14,6 +15,14 @@ pub data Change { link: Link, is_added: Bool, revision: Revision }
 
 // How many links a new threshold made and broke.
 pub data Relinked { linked: Int, unlinked: Int }
+
+pub data Merge { from: Topic, into: Topic } where from != into
+
+pub data Merged {
+  moved: Int = 0,
+  already_there: Int = 0,
+  changes: List<Change> = [],  // in the order that they were made
+}
 
 // Rules 1 and 12 in NOTES.md. A sound graph with no members is in step, and each edit keeps it so.
 pub spec fn is_in_step(mirror: Mirror) -> Bool {
@@ -214,6 +223,33 @@ fn recount(
 
   if now.are_enough(threshold) == was.are_enough(threshold) { return none }
   set_link(edit pager, edit mirror, link, now.are_enough(threshold))
+}
+
+// Has each member of one topic, in increasing order, leave it and then join the other.
+pub fn merge(edit pager: Pager, topics: Merge) -> Merged {
+  var mirror = new_mirror()
+  edit_merge(edit pager, edit mirror, topics)
+}
+
+pub fn edit_merge(edit pager: Pager, edit mirror: Mirror, topics: Merge) -> Merged {
+  Merge { from, into } = topics
+  members = mirror.members(edit pager, from)
+  var merged = Merged {}
+  for member in members {
+    left = edit_membership(edit pager, edit mirror, Membership { member, topic: from }, false)
+      else fail Damaged { what: "topic {from} lists member {member}, who isn't in it" }
+    merged.changes.append(left)
+
+    joined = edit_membership(edit pager, edit mirror, Membership { member, topic: into }, true)
+    if joined is some(changes) {
+      merged.moved += 1
+      merged.changes.append(changes)
+    } else {
+      merged.already_there += 1
+    }
+  }
+
+  merged
 }
 
 pub fn set_threshold(edit pager: Pager, threshold: Threshold) -> Relinked {

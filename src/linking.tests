@@ -62,6 +62,23 @@ fn check_membership(edit pager: Pager, edit site: Site, membership: Membership, 
   }
 }
 
+fn check_merge(edit pager: Pager, edit site: Site, topics: Merge) {
+  var model = site.graph()
+  (had, in_both) = (site.members[topics.from].size, site.shared(topics.from, topics.into))
+  site.merge(topics.from, topics.into)
+  merged = merge(edit pager, topics)
+  expect merged.moved == had - in_both and merged.already_there == in_both
+  expect_stored(edit pager, site)
+
+  // So no link both comes and goes on the way.
+  expect merged.changes.map(change => (Int(change.link.a), Int(change.link.b))).sorted()
+    == differences(model, site.graph())
+  for change in merged.changes {
+    expect change.is_added != model.has(change.link.a, change.link.b)
+    expect_search(edit model, change.link, change.revision, change.is_added)
+  }
+}
+
 fn check_threshold(edit pager: Pager, edit site: Site, threshold: Threshold) {
   before = site.graph()
   site.threshold = threshold
@@ -108,6 +125,41 @@ test "random joins, leaves, hand links and thresholds agree with the model" {
           check_membership(edit pager, edit site, membership, is_added)
         }
       }
+    }
+  })
+}
+
+test "merges of random topics agree with the model" {
+  (topic_count, member_count) = each((2, 3), (5, 6), (10, 12))
+  var rng = random.new(each(1..=3)), site = Site.new(topic_count)
+  with_graph((edit pager) => {
+    for _ in 0..20 {
+      check_threshold(edit pager, edit site, 1 + rng.below(3))
+      for _ in 0..rng.below(member_count) {
+        membership = Membership { member: rng.below(member_count), topic: rng.below(topic_count) }
+        check_membership(edit pager, edit site, membership, true)
+      }
+
+      link = random_link(edit rng, topic_count)
+      check_hand_link(edit pager, edit site, link, rng.below(2) == 0)
+      Link { a: from, b: into } = random_link(edit rng, topic_count)
+      check_merge(edit pager, edit site, Merge { from, into })
+    }
+  })
+}
+
+fn random_link(edit rng: random.Rng, topic_count: Int) -> Link {
+  a = rng.below(topic_count)
+  Link { a, b: (a + 1 + rng.below(topic_count - 1)) % topic_count }
+}
+
+test "a merge reports a member whom only the topic lists" {
+  with_graph((edit pager) => {
+    _ = set_membership(edit pager, Membership { member: 7, topic: 1 }, true)
+    trees = roster.trees_to_read(pager) else panic("there's a member")
+    trees.by_topic.put(edit pager, [1, 8], [])
+    expect merge(edit pager, Merge { from: 1, into: 2 }) fails Damaged {
+      what: "topic 1 lists member 8, who isn't in it",
     }
   })
 }

@@ -192,6 +192,18 @@ pub inline fn Mirror.topics(edit self, edit pager: Pager, member: Member) -> Lis
   found
 }
 
+pub inline fn Mirror.members(edit self, edit pager: Pager, topic: Topic) -> List<Member> {
+  claim if succeeds {
+    @agrees == (old @agrees and @memberships.are_members(topic, result))
+  }
+
+  claim if succeeds { roster.members(_, topic) returned result }
+
+  found = roster.members(edit pager, topic)
+  @agrees = proof_only(@agrees and @memberships.are_members(topic, found))
+  found
+}
+
 pub inline fn Mirror.put_membership(edit self, edit pager: Pager, row: Membership) {
   claim if succeeds {
     @memberships.are_set(old @memberships, row.member, row.topic, true)

@@ -60,6 +60,12 @@ pub fn Site.set_member(edit self, member: Int, topic: Int, is_in: Bool) {
   if is_in { @members[topic].add(member) }
 }
 
+// Every member of one topic moves to the other. Someone who's in both just leaves the first.
+pub fn Site.merge(edit self, from: Int, into: Int) {
+  @members[into] = @members[into].union(@members[from])
+  @members[from] = Set()
+}
+
 pub fn Site.shared(self, a: Int, b: Int) -> Int { @members[a].intersection(@members[b]).size }
 
 // Two topics are linked if they share at least the threshold's number of members, or have a hand

@@ -39,6 +39,11 @@ pub spec fn Memberships.are_listed(self, member: Member, found: [Topic]) -> Bool
   every topic: Topic { found.count_of(topic) == Int(@has(member, topic)) }
 }
 
+// `found` has each of the topic's members once, in any order.
+pub spec fn Memberships.are_members(self, topic: Topic, found: [Member]) -> Bool {
+  every member: Member { found.count_of(member) == Int(@has(member, topic)) }
+}
+
 // Has a row for some pairs of topics, with the lower one first.
 pub spec data Pairs { rows: SpecMap<(Topic, Topic), Reasons> }
 
