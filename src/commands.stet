@@ -3,7 +3,7 @@
 import ./edits { Edit }
 import ./engine { Link }
 import ./graph { Revision, Topic }
-import ./linking { Change }
+import ./linking { Change, Merge }
 import ./order
 import ./pager { Database, Pager }
 import ./roster { Member, Membership, Threshold }
@@ -58,12 +58,22 @@ pub fn leave(database: Database, membership: Membership) -> Text {
   "member {member} left {topic}\n" + describe_changes(changes)
 }
 
-// Lists the links, and then each topic that their searches moved, with its first and last numbers.
+pub fn merge(database: Database, pair: Merge) -> Text {
+  merged = pager.change(database, (edit pages) => linking.merge(edit pages, pair))
+  counts = "{merged.moved} moved, {merged.already_there} there already"
+  "merged {pair.from} into {pair.into}: {counts}\n" + describe_changes(merged.changes)
+}
+
+// Lists the links that went, those that came, and then each topic whose number ends up different.
 fn describe_changes(changes: [Change]) -> Text {
   var output = "", moves = Map<Topic, (Int, Int)>()
-  for Change { link, is_added, revision } in changes {
-    (verb, step) = if is_added { ("linked", 1) } else { ("unlinked", -1) }
-    output.add("{verb} {link.a} and {link.b}\n")
+  links = changes.map(change => (change.is_added, change.link.a, change.link.b))
+  for (is_added, a, b) in links.sorted() {
+    output.add("{if is_added { "linked" } else { "unlinked" }} {a} and {b}\n")
+  }
+
+  for Change { is_added, revision, .. } in changes {
+    step = if is_added { 1 } else { -1 }
     for topic in revision.changed {
       moves.get_or_insert(topic, (revision.level, revision.level)).1 += step
     }
@@ -71,7 +81,7 @@ fn describe_changes(changes: [Change]) -> Text {
 
   for topic in moves.keys().sorted() {
     (first, last) = moves[topic]
-    output.add("{topic}: {first} -> {last}\n")
+    if first != last { output.add("{topic}: {first} -> {last}\n") }
   }
 
   output

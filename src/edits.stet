@@ -3,6 +3,7 @@ import io
 import system
 import ./engine { Link }
 import ./graph { Topic }
+import ./linking { Merge }
 import ./roster { Member, Membership }
 
 pub type Edit = add(Link) | remove(Link) | join(Membership) | leave(Membership)
@@ -12,6 +13,7 @@ pub table Problem | message: Str {
   bad_topic       | "a topic is a whole number from 0 to 9223372036854775807"
   bad_member      | "a member is a whole number from 0 to 9223372036854775807"
   self_link       | "a topic can't be linked to itself"
+  self_merge      | "a topic can't be merged into itself"
   no_newline      | "it doesn't end with a newline, so the batch may have been cut short"
 }
 
@@ -25,6 +27,11 @@ pub fn link(a: Topic, b: Topic) -> Link {
 
   if a == b { fail Problem.self_link }
   Link { a, b }
+}
+
+pub fn merge(from: Topic, into: Topic) -> Merge {
+  if from == into { fail Problem.self_merge }
+  Merge { from, into }
 }
 
 spec fn is_between_lines(contents: [u8], at: Int) -> Bool {

@@ -4,7 +4,7 @@ import io
 import system
 import ./btree
 import ./commands
-import ./edits { BadLine, Edit, Problem, link }
+import ./edits { BadLine, Edit, Problem, link, merge }
 import ./engine
 import ./graph { Topic }
 import ./linking
@@ -109,6 +109,7 @@ type Command =
   | remove(db: cli.File, a: Topic, b: Topic, EditOptions)  // take away a hand link
   | join(db: cli.File, member: Member, topic: Topic)  // put a member in a topic
   | leave(db: cli.File, member: Member, topic: Topic)  // take a member out of a topic
+  | merge(db: cli.File, from: Topic, into: Topic)  // move all of a topic's members to another
   | threshold(db: cli.File, n: Threshold?)  // print or set how many shared members link two topics
   | apply(db: cli.File, file: cli.File?)  // make all the edits in FILE or standard input, or none
   | core(db: cli.File, topics: Topics)  // print these topics' core numbers
@@ -155,6 +156,7 @@ fn run(options: Options) -> Text {
     :remove(db, a, b, flags) => commands.remove(options.database(db), link(a, b), flags.explain)
     :join(db, member, topic) => commands.join(options.database(db), Membership { member, topic })
     :leave(db, member, topic) => commands.leave(options.database(db), Membership { member, topic })
+    :merge(db, from, into) => commands.merge(options.database(db), merge(from, into))
     :threshold(db, none) => commands.threshold(options.database(db))
     :threshold(db, some(wanted)) => commands.set_threshold(options.database(db), wanted)
     :apply(db, file) => commands.apply(options.database(db), read_edits(file))

@@ -143,6 +143,7 @@ test "a database that nobody has joined stays as older builds can use it" with s
     before = files_of("db")
     prints("leave db 7 1", "member 7 isn't in 1\n")
     prints("threshold db 1", "threshold 1: 0 linked, 0 unlinked\n")
+    prints("merge db 1 2", "merged 1 into 2: 0 moved, 0 there already\n")
     prints("members db 1", "")
     prints("topics db 1", "")
     prints("why db 1 2", "linked, 0 shared, by hand\n")
@@ -236,6 +237,66 @@ test "a batch, single edits and two thresholds work on the same memberships" wit
     prints("leave db 7 3", "member 7 left 3\nunlinked 2 and 3\n1: 2 -> 1\n2: 2 -> 1\n3: 2 -> 1\n")
     prints("why db 1 3", "linked, 1 shared, by hand\n")
     prints("threshold db 1", "threshold 1: 1 linked, 0 unlinked\n")
+  })
+}
+
+fn applies(batch: Str, stdout: Str) {
+  expect run_command("apply db", input: batch) == CommandResult { stdout }
+}
+
+// Topic 1 has the members 7, 9, 10 and 11, and a hand link to 6. The threshold is 2.
+fn with_duplicate(scene: fn()) {
+  scenarios.run(main, autostart: false, () => {
+    prints("init db", "created\n")
+    prints("threshold db 2", "threshold 2: 0 linked, 0 unlinked\n")
+    applies(
+      "join 7 1\njoin 7 3\njoin 8 2\njoin 8 3\njoin 9 1\njoin 9 4\njoin 10 1\njoin 10 4\n"
+        + "join 11 1\njoin 11 2\njoin 11 5\nadd 1 6\nadd 3 4\n",
+      "3 added, 0 removed, 0 unchanged\n4 promoted, 0 demoted, 4 searched\n"
+        + "11 joined, 0 left, 0 unchanged\n",
+    )
+    scene()
+  })
+}
+
+test "a merge moves the members, and leaves the hand links" with scenarios {
+  with_duplicate(() => {
+    prints(
+      "merge db 1 2",
+      "merged 1 into 2: 3 moved, 1 there already\n"
+        + "unlinked 1 and 4\nlinked 2 and 3\nlinked 2 and 4\n2: 0 -> 2\n3: 1 -> 2\n4: 1 -> 2\n",
+    )
+    before = files_of("db")
+    prints("merge db 1 2", "merged 1 into 2: 0 moved, 0 there already\n")
+    expect files_of("db") == before
+    prints("members db 2", "7\n8\n9\n10\n11\n")
+    prints("neighbors db 1", "6\n")
+    prints("join db 7 1", "member 7 joined 1\n")
+    prints("members db 1", "7\n")
+  })
+}
+
+test "a merge sorts its links, and doesn't list a number that falls and comes back" with scenarios {
+  with_path(() => {
+    expect run_command("apply db", input: "join 7 5\njoin 7 9\njoin 8 5\njoin 8 0\n").exit_code == 0
+    prints(
+      "merge db 5 6",
+      "merged 5 into 6: 2 moved, 0 there already\nunlinked 0 and 5\nunlinked 5 and 9\n"
+        + "linked 0 and 6\nlinked 6 and 9\n5: 1 -> 0\n6: 0 -> 1\n",
+    )
+  })
+}
+
+test "bad merges are refused" with scenarios {
+  with_duplicate(() => {
+    before = files_of("db")
+    refuses("merge db 1 1", 2, "a topic can't be merged into itself")
+    refuses("merge other 1 2", 2, "there's no database there; `knit init` makes one")
+    for rest in ["1", "1 -2", "-1 2", "1 9223372036854775808", "1 2 3", "1 2 --explain"] {
+      expect run_command("merge db {rest}").exit_code == 2
+    }
+
+    expect files_of("db") == before
   })
 }
 
@@ -358,11 +419,13 @@ test "wherever a batch is cut, only its whole lines count, and it can be run aga
   })
 }
 
-// Returns what a join or a leave should print after its first line.
-fn expected_changes(before: Site, after: Site, verb: Str) -> Text {
+// Returns what a join, a leave or a merge should print after its first line.
+fn expected_changes(before: Site, after: Site) -> Text {
   var output = ""
-  for (a, b) in differences(before.graph(), after.graph()) {
-    output.add("{verb} {topics[a]} and {topics[b]}\n")
+  for (verb, had_it) in [("unlinked", before.graph()), ("linked", after.graph())] {
+    for (a, b) in differences(before.graph(), after.graph()) {
+      if had_it.has(a, b) { output.add("{verb} {topics[a]} and {topics[b]}\n") }
+    }
   }
 
   was = before.graph().cores()
@@ -384,20 +447,45 @@ test "random joins and leaves print what the model says" with scenarios {
         (member, index, before) = (rng.below(3), rng.below(topics.size), site)
         is_in = not site.members[index].has(member)
         site.set_member(member, index, is_in)
-        (verb, past, change) = if is_in {
-          ("join", "joined", "linked")
-        } else {
-          ("leave", "left", "unlinked")
-        }
-
+        (verb, past) = if is_in { ("join", "joined") } else { ("leave", "left") }
         prints(
           "{verb} db {member} {topics[index]}",
-          "member {member} {past} {topics[index]}\n" + expected_changes(before, site, change),
+          "member {member} {past} {topics[index]}\n" + expected_changes(before, site),
         )
       }
 
       expect_stored(site)
     }
+  })
+}
+
+test "random merges print what the model says" with scenarios {
+  var rng = random.new(1), site = Site.new(topics.size)
+  site.threshold = each(1, 2)
+  scenarios.run(main, autostart: false, () => {
+    prints("init db", "created\n")
+    expect run_command("threshold db {site.threshold}").exit_code == 0
+    for _ in 0..25 {
+      var joins = ""
+      for _ in 0..4 {
+        (member, index) = (rng.below(6), rng.below(topics.size))
+        site.set_member(member, index, true)
+        joins.add("join {member} {topics[index]}\n")
+      }
+
+      expect run_command("apply db", input: joins).exit_code == 0
+      (from, before) = (rng.below(topics.size), site)
+      into = (from + 1 + rng.below(topics.size - 1)) % topics.size
+      site.merge(from, into)
+      in_both = before.shared(from, into)
+      counts = "{before.members[from].size - in_both} moved, {in_both} there already"
+      prints(
+        "merge db {topics[from]} {topics[into]}",
+        "merged {topics[from]} into {topics[into]}: {counts}\n" + expected_changes(before, site),
+      )
+    }
+
+    expect_stored(site)
   })
 }
 
