@@ -1,6 +1,6 @@
 // What each command does. They return their output, which is printed once the database is unlocked,
 // so that a slow reader of it holds nobody up.
-import ./edits { Edit }
+import ./edits { Edit, Line }
 import ./engine { Link }
 import ./graph { Revision, Topic }
 import ./linking { Change, Merge }
@@ -109,15 +109,15 @@ data Totals {
 }
 
 // Makes the edits one after another, each link with its own search, and commits them all together.
-pub fn apply(database: Database, batch: [Edit]) -> Text {
+pub fn apply(database: Database, batch: [Line]) -> Text {
   var totals = Totals {}
   pager.change(database, (edit pages) => {
-    for step in batch { apply_one(edit pages, step, edit totals) }
+    for line in batch { apply_one(edit pages, line.step, edit totals) }
   })
 
   var output = "{totals.added} added, {totals.removed} removed, {totals.unchanged} unchanged\n"
     + "{totals.promotions} promoted, {totals.demotions} demoted, {totals.searched} searched\n"
-  if batch.any(step => step is :join(_) | :leave(_)) {
+  if batch.any(line => line.step is :join(_) | :leave(_)) {
     output.add("{totals.joined} joined, {totals.left} left, {totals.unchanged_members} unchanged\n")
   }
 

@@ -8,6 +8,9 @@ import ./roster { Member, Membership }
 
 pub type Edit = add(Link) | remove(Link) | join(Membership) | leave(Membership)
 
+// An edit, and where it is in its batch.
+pub data Line { number: Int, step: Edit }
+
 pub table Problem | message: Str {
   bad_form        | "expected `add A B`, `remove A B`, `join M T` or `leave M T`"
   bad_topic       | "a topic is a whole number from 0 to 9223372036854775807"
@@ -49,7 +52,7 @@ spec fn is_line_at(contents: [u8], at: Int, line: [u8]) -> Bool {
 }
 
 // Reads a batch, and stops at its first bad line.
-pub fn read_batch(take input: io.Reader) -> List<Edit> {
+pub fn read_batch(take input: io.Reader) -> List<Line> {
   proved require input.position() == 0 and input.end == system.no_limit
   claim never uses files except [files.read]
 
@@ -62,8 +65,8 @@ pub fn read_batch(take input: io.Reader) -> List<Edit> {
 
   // Each edit came from `parse`, and all that it accepted were whole lines of the input.
   claim if succeeds {
-    every step in result {
-      any parse(_) returned parsed { parsed == step }
+    every accepted in result {
+      any parse(_) returned parsed { parsed == accepted.step }
     }
   }
 
@@ -75,7 +78,7 @@ pub fn read_batch(take input: io.Reader) -> List<Edit> {
     }
   }
 
-  var batch = List<Edit>(), number = 0
+  var batch = List<Line>(), number = 0
   while input.fill(1) > 0 {
     invariant input.name == (old input).name and input.end == system.no_limit
     invariant every contents: List<u8> {
@@ -83,8 +86,8 @@ pub fn read_batch(take input: io.Reader) -> List<Edit> {
     }
 
     invariant number >= 0 and if number == 0 { input.position() == 0 }
-    invariant every step in batch {
-      any parse(_) returned parsed { parsed == step }
+    invariant every accepted in batch {
+      any parse(_) returned parsed { parsed == accepted.step }
     }
 
     invariant every contents: List<u8> {
@@ -106,7 +109,7 @@ pub fn read_batch(take input: io.Reader) -> List<Edit> {
       }
     }
 
-    if parsed is some(step) { batch.push(step) }
+    if parsed is some(step) { batch.push(Line { number, step }) }
     input.skip(size)
   }
 

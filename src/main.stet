@@ -4,7 +4,7 @@ import io
 import system
 import ./btree
 import ./commands
-import ./edits { BadLine, Edit, Problem, link, merge }
+import ./edits { BadLine, Problem, link, merge }
 import ./engine
 import ./graph { Topic }
 import ./linking
@@ -143,7 +143,9 @@ const exit_pipe_closed = 141  // as if by SIGPIPE, which is usual after `| head`
 
 // All of the input is read before the database is locked, so it can be piped from another command
 // on the same database.
-fn read_edits(file: cli.File?) -> List<Edit> { edits.read_batch(io.reader_or_stdin(file?.path())) }
+fn read_edits(file: cli.File?) -> List<edits.Line> {
+  edits.read_batch(io.reader_or_stdin(file?.path()))
+}
 
 fn Options.database(self, db: cli.File) -> Database {
   Database { folder: db.path(), cache_pages: @cache_pages }
