@@ -6,6 +6,7 @@ import ./graph { Revision, Topic }
 import ./linking { Change, Merge }
 import ./order
 import ./pager { Database, Pager }
+import ./rerun
 import ./roster { Member, Membership, Threshold }
 import ./verify
 
@@ -112,12 +113,13 @@ data Totals {
 pub fn apply(database: Database, batch: [Line]) -> Text {
   var totals = Totals {}
   pager.change(database, (edit pages) => {
+    rerun.check(edit pages, batch)
     for line in batch { apply_one(edit pages, line.step, edit totals) }
   })
 
   var output = "{totals.added} added, {totals.removed} removed, {totals.unchanged} unchanged\n"
     + "{totals.promotions} promoted, {totals.demotions} demoted, {totals.searched} searched\n"
-  if batch.any(line => line.step is :join(_) | :leave(_)) {
+  if batch.any(line => line.step is :join(_) | :leave(_) | :merge(_)) {
     output.add("{totals.joined} joined, {totals.left} left, {totals.unchanged_members} unchanged\n")
   }
 
@@ -139,6 +141,13 @@ fn apply_one(edit pages: Pager, step: Edit, edit totals: Totals) {
 
       if is_added { totals.joined += 1 } else { totals.left += 1 }
       for change in changes { totals.count_link(change.revision, change.is_added) }
+    }
+    :merge(pair) => {
+      merged = linking.merge(edit pages, pair)
+      totals.left += merged.moved + merged.already_there
+      totals.joined += merged.moved
+      totals.unchanged_members += merged.already_there
+      for change in merged.changes { totals.count_link(change.revision, change.is_added) }
     }
   }
 }

@@ -6,18 +6,19 @@ import ./graph { Topic }
 import ./linking { Merge }
 import ./roster { Member, Membership }
 
-pub type Edit = add(Link) | remove(Link) | join(Membership) | leave(Membership)
+pub type Edit = add(Link) | remove(Link) | join(Membership) | leave(Membership) | merge(Merge)
 
 // An edit, and where it is in its batch.
 pub data Line { number: Int, step: Edit }
 
 pub table Problem | message: Str {
-  bad_form        | "expected `add A B`, `remove A B`, `join M T` or `leave M T`"
+  bad_form        | "expected `add A B`, `remove A B`, `join M T`, `leave M T` or `merge FROM INTO`"
   bad_topic       | "a topic is a whole number from 0 to 9223372036854775807"
   bad_member      | "a member is a whole number from 0 to 9223372036854775807"
   self_link       | "a topic can't be linked to itself"
   self_merge      | "a topic can't be merged into itself"
   no_newline      | "it doesn't end with a newline, so the batch may have been cut short"
+  not_repeatable  | "this merge makes the batch unsafe to send again after a cut, so send it alone"
 }
 
 pub data BadLine { number: Int, problem: Problem }
@@ -156,6 +157,7 @@ fn parse(line: [u8]) -> Edit? {
     return :leave(Membership { member: member(a), topic: topic(b) })
   }
 
+  if verb == "merge".bytes { return :merge(merge(topic(a), topic(b))) }
   fail Problem.bad_form
 }
 

@@ -5,6 +5,7 @@ expect parse("join 7 7\n") == :join(Membership { member: 7, topic: 7 })
 expect parse("leave 9223372036854775807 0\r\n")
   == :leave(Membership { member: Int.max_value(), topic: 0 })
 
+expect parse("merge 2 1\n") == :merge(Merge { from: 2, into: 1 })
 expect parse("  \n") is none
 expect parse("# add 1 2\n") is none
 
@@ -22,6 +23,13 @@ test "a join or a leave needs a member and then a topic" {
   expect parse("{verb} 1 {bad}\n") fails Problem.bad_topic
   expect parse("{verb} 1\n") fails Problem.bad_form
   expect parse("{verb} 1 2 3\n") fails Problem.bad_form
+}
+
+test "a merge needs two different topics" {
+  bad = each("-2", "x", "9223372036854775808")
+  expect parse(each("merge {bad} 1\n", "merge 1 {bad}\n")) fails Problem.bad_topic
+  expect parse(each("merge 1\n", "merge 1 2 3\n")) fails Problem.bad_form
+  expect parse("merge 7 007\n") fails Problem.self_merge
 }
 
 expect parse("threshold 2\n") fails Problem.bad_form

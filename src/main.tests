@@ -300,7 +300,7 @@ test "bad merges are refused" with scenarios {
   })
 }
 
-const bad_form = "expected `add A B`, `remove A B`, `join M T` or `leave M T`"
+const bad_form = "expected `add A B`, `remove A B`, `join M T`, `leave M T` or `merge FROM INTO`"
 
 test "a batch with a bad line changes nothing" with scenarios {
   with_path(() => {
@@ -333,6 +333,59 @@ test "a batch that was cut off in the middle of a line is refused" with scenario
     refuses_batch("add 3 34\nadd 5", "line 2: {cut_short}")
     refuses_batch("add 7 7\nadd 3 34", "line 1: a topic can't be linked to itself")
     prints("top db", "1 1\n2 1\n3 1\n12 1\n34 1\n")
+  })
+}
+
+test "a merge in a batch moves those who have joined by then" with scenarios {
+  with_duplicate(() => {
+    expect run_command("merge db 1 2").exit_code == 0
+    refuses_batch("join 12 5\nmerge 4 4\n", "line 2: a topic can't be merged into itself")
+    applies(
+      "join 12 4\njoin 7 4\nmerge 4 3\nleave 9 3\n",
+      "0 added, 1 removed, 0 unchanged\n0 promoted, 3 demoted, 3 searched\n"
+        + "5 joined, 5 left, 1 unchanged\n",
+    )
+    prints("members db 3", "7\n8\n10\n12\n")
+    prints("topics db 12", "3\n")
+    applies(
+      "merge 4 3\n",
+      "0 added, 0 removed, 0 unchanged\n0 promoted, 0 demoted, 0 searched\n"
+        + "0 joined, 0 left, 0 unchanged\n",
+    )
+  })
+}
+
+const not_repeatable =
+  "this merge makes the batch unsafe to send again after a cut, so send it alone"
+
+test "a batch that would end differently if it were sent again is refused" with scenarios {
+  with_duplicate(() => {
+    before = files_of("db")
+    for (batch, number) in [
+      ("merge 1 2\njoin 12 1\n", 1),                      // A second run would move 12.
+      ("# Today\n\nleave 7 2\nmerge 1 2\n", 4),           // It would take 7 out of both.
+      ("merge 5 3\nmerge 2 3\nadd 8 9\nmerge 1 2\n", 2),  // It would move 1's members on to 3.
+    ] {
+      refuses_batch(batch, "line {number}: {not_repeatable}")
+    }
+
+    refuses_batch("merge 1 2\njoin 12 1\nadd 1\n", "line 3: {bad_form}")
+    expect files_of("db") == before
+  })
+}
+
+test "lines like those are taken where a second run would change nothing" with scenarios {
+  with_duplicate(() => {
+    (batch, members) = each(
+      ("merge 1 2\njoin 7 1\n", "7\n8\n9\n10\n11\n"),
+      ("leave 8 2\nmerge 1 2\n", "7\n9\n10\n11\n"),
+      ("merge 2 3\nmerge 6 2\n", ""),
+      ("merge 1 2\nmerge 2 1\n", ""),
+    )
+    for _ in 0..2 {
+      expect run_command("apply db", input: batch).exit_code == 0
+      prints("members db 2", members)
+    }
   })
 }
 
