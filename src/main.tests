@@ -542,6 +542,99 @@ test "random merges print what the model says" with scenarios {
   })
 }
 
+// Returns a line for the members 0 to 3, and makes its edit in the model. With it comes the same
+// line with any merge written out as leaves and joins.
+fn random_line(edit rng: random.Rng, edit site: Site) -> (Text, Text) {
+  (member, a, is_set) = (rng.below(4), rng.below(topics.size), rng.below(3) > 0)
+  b = (a + 1 + rng.below(topics.size - 1)) % topics.size
+  line = match rng.below(4) {
+    0 => {
+      moves = site.members[a].keys()
+        .sorted()
+        .map(id => { "leave {id} {topics[a]}\njoin {id} {topics[b]}\n" })
+
+      site.merge(a, b)
+      return ("merge {topics[a]} {topics[b]}\n", moves.join(""))
+    }
+    1 => write_line(:edit_link(a, b, is_set), edit site) + "\n"
+    else => {
+      site.set_member(member, a, is_set)
+      "{if is_set { "join" } else { "leave" }} {member} {topics[a]}\n"
+    }
+  }
+
+  (line, line)
+}
+
+// Runs `scene` on each of many databases, with the site that it holds and a copy of its page file.
+fn with_random_sites(scene: fn(edit random.Rng, Site, [u8])) {
+  var rng = random.new(1), site = Site.new(topics.size)
+  site.threshold = each(1, 2)
+  scenarios.run(main, autostart: false, () => {
+    prints("init db", "created\n")
+    expect run_command("threshold db {site.threshold}").exit_code == 0
+    for _ in 0..30 {
+      lines = List.filled_by(6, _ => random_line(edit rng, edit site).1)
+      expect run_command("apply db", input: lines.join("")).exit_code == 0
+      pages = read_file_bytes("db/pages") else panic("init made the page file")
+      scene(edit rng, site, pages)
+      write_file("db/pages", pages)
+    }
+  })
+}
+
+fn expect_members(site: Site) {
+  for index, members in site.members {
+    prints("members db {topics[index]}", members.keys().sorted().map(id => "{id}\n").join(""))
+  }
+}
+
+test "a merge line has the totals of its leaves and joins" with scenarios {
+  var taken = 0
+  with_random_sites((edit rng, start, pages) => {
+    var site = start
+    lines = List.filled_by(5, _ => random_line(edit rng, edit site))
+
+    // The first line makes sure of the third line of totals.
+    outcome = run_command("apply db", input: "leave 9 1\n" + lines.map(line => line.0).join(""))
+    if outcome.stderr.ends_with("{not_repeatable}\n") { return }
+    taken += 1
+    expect_stored(site)
+    expect_members(site)
+    write_file("db/pages", pages)
+    expect run_command("apply db", input: "leave 9 1\n" + lines.map(line => line.1).join(""))
+      == outcome
+  })
+
+  expect taken >= 15
+}
+
+test "with merges too, a cut batch and then the whole one end as the whole one does"
+    with scenarios {
+  var refused = 0
+  with_random_sites((edit rng, start, pages) => {
+    var site = start
+    lines = List.filled_by(5, _ => random_line(edit rng, edit site).0)
+    exit_code = run_command("apply db", input: lines.join("")).exit_code
+    if exit_code != 0 {
+      expect exit_code == 2 and files_of("db") == [copy pages, none, none]
+      refused += 1
+    }
+
+    for size in 1..=lines.size {
+      write_file("db/pages", pages)
+      _ = run_command("apply db", input: lines[..size].join(""))
+      expect run_command("apply db", input: lines.join("")).exit_code == exit_code
+      if exit_code == 0 {
+        expect_stored(site)
+        expect_members(site)
+      }
+    }
+  })
+
+  expect 0 < refused <= 15
+}
+
 test "a byte-order mark is skipped at the start of a batch, but isn't a whole line" with scenarios {
   with_path(() => {
     refuses_batch("\u{feff}", "line 1: {cut_short}")
