@@ -774,6 +774,15 @@ test "whatever fails, a threshold is saved with all its links and numbers or not
   with_member(() => check_roster_crashes("threshold db 2"))
 }
 
+test "whatever fails, a merge is saved with all its links and numbers or not at all"
+    with scenarios {
+  with_member(() => {
+    // Member 7 moves, which breaks one link and makes another, and member 8 is in both topics.
+    expect run_command("apply db", input: "join 8 3\njoin 8 4\n").exit_code == 0
+    check_roster_crashes("--cache-pages 6 merge db 3 4")
+  })
+}
+
 test "whatever fails, the first members come with the new format or not at all" with scenarios {
   with_path(() => check_roster_crashes("--cache-pages 6 apply db", "join 7 1\njoin 7 3\n"))
 }
@@ -805,6 +814,7 @@ table OnRoster | arguments: Str {
   join         | "join db 7 4"
   leave        | "leave db 7 1"
   add          | "add db 1 3"
+  merge        | "merge db 1 4"
   threshold    | "threshold db 2"
   why          | "why db 1 3"
 }
@@ -824,6 +834,21 @@ test "three first joins at once lose no link" with scenarios {
     expect outcomes.all(outcome => outcome.exit_code == 0)
     prints("top db", "5 2\n6 2\n7 2\n")
     prints("verify db", "ok: 7 topics, 6 links, highest number 2, 8 pages\n")
+  })
+}
+
+test "merges and a join at once lose no member" with scenarios {
+  with_member(() => {
+    commands = ["merge db 1 4", "join db 8 1", "merge db 3 4"]
+    outcomes = simulate(only: [], () => tasks.map_index(3, i => run_command(commands[i])))
+    expect outcomes.all(outcome => outcome.exit_code == 0)
+    prints("topics db 7", "4\n")
+
+    // The first merge's counts say whether member 8 came in time to be moved.
+    was_moved =
+      [": 2 moved", ": 1 moved, 1 there"].any(counts => outcomes[0].stdout.contains(counts))
+    prints("topics db 8", if was_moved { "4\n" } else { "1\n" })
+    expect run_command("verify db").exit_code == 0
   })
 }
 
