@@ -5,7 +5,7 @@ import ./graph { Revision, Topic }
 import ./mirror { Mirror }
 import ./page { Damaged }
 import ./pager { Pager }
-import ./roster { Membership, Reasons, Threshold }
+import ./roster { Member, Membership, Reasons, Threshold }
 
 // What became of a link when its hand link was set or taken away.
 pub type Outcome = changed(Revision) | unchanged | kept_by_members
@@ -122,6 +122,7 @@ pub fn edit_membership(
   spec was = old mirror
   proved require if mirror.agrees { is_in_step(mirror) }
   claim never uses Mirror.new
+  claim if mirror.agrees { old mirror.agrees }
   claim if succeeds and mirror.agrees { is_in_step(mirror) }
 
   // It sets this membership, and changes no other reason for a link.
@@ -232,10 +233,58 @@ pub fn merge(edit pager: Pager, topics: Merge) -> Merged {
 }
 
 pub fn edit_merge(edit pager: Pager, edit mirror: Mirror, topics: Merge) -> Merged {
+  spec was = old mirror
+  proved require if mirror.agrees { is_in_step(mirror) }
+  claim never uses Mirror.new
+  claim if succeeds and mirror.agrees { is_in_step(mirror) }
+
+  // Rule 17, and it changes no other reason for a link.
+  claim if succeeds and mirror.agrees {
+    every member: Member, topic: Topic {
+      mirror.memberships.has(member, topic)
+        == if topic == topics.from {
+          false
+        } else if topic == topics.into {
+          was.memberships.has(member, topics.from) or was.memberships.has(member, topics.into)
+        } else {
+          was.memberships.has(member, topic)
+        }
+    }
+  }
+
+  claim if succeeds and mirror.agrees {
+    keeps_hand_links(was, mirror) and mirror.threshold == was.threshold
+  }
+
+  // Nobody is left with no topic, or gets one from nowhere.
+  claim if succeeds and mirror.agrees {
+    every member: Member {
+      (any topic: Topic { mirror.memberships.has(member, topic) })
+        == any topic: Topic { was.memberships.has(member, topic) }
+    }
+  }
+
   Merge { from, into } = topics
   members = mirror.members(edit pager, from)
+  spec agreed = mirror.agrees
   var merged = Merged {}
-  for member in members {
+  for done, member in members {
+    invariant if mirror.agrees {
+      agreed and is_in_step(mirror) and mirror.threshold == was.threshold
+    }
+
+    invariant if mirror.agrees { keeps_hand_links(was, mirror) }
+    invariant if mirror.agrees {
+      every who: Member, topic: Topic {
+        mirror.memberships.has(who, topic)
+          == if members[..done].has(who) and (topic == from or topic == into) {
+            topic == into
+          } else {
+            was.memberships.has(who, topic)
+          }
+      }
+    }
+
     left = edit_membership(edit pager, edit mirror, Membership { member, topic: from }, false)
       else fail Damaged { what: "topic {from} lists member {member}, who isn't in it" }
     merged.changes.append(left)
