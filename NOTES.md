@@ -1,7 +1,7 @@
 # Notes
 
 ## Open questions
-- **Should rule 11 give way for batches with a `merge` line?** The ticket has `apply` take merges in order among the other lines, but some such batches end differently when they're sent again after a cut. `merge 1 2` and then `join 7 1` leaves member 7 in topic 1, and a second run moves them to 2. The ticket doesn't name rule 11, so the rule stands, and `apply` refuses just the batches whose second run would change a membership. The site then has to send that merge in a batch of its own. Taking them all would need the rule dropped, or a way to see every cut, such as a closing line.
+- **Should rule 11 give way for batches with a `merge` line?** The ticket has `apply` take merges in order among the other lines, but some such batches end differently when they're sent again after a cut. If member 7 is new, `merge 1 2` and then `join 7 1` leaves them in topic 1 alone, and a second run puts them in 2 as well. The ticket doesn't name rule 11, so the rule stands, and `apply` refuses just the batches whose second run would change a membership. The site then has to send that merge in a batch of its own. Taking them all would need the rule dropped, or a way to see every cut, such as a closing line.
 
 ## Rules that must always hold
 1. After any edit or recovery, every topic's core number is the one that a full recalculation gives.

@@ -41,14 +41,17 @@ Build it with `stet build -o knit`. A database is a folder, and topics and membe
     linked, 1 shared
     $ ./knit threshold db 2
     threshold 2: 0 linked, 1 unlinked
+    $ ./knit merge db 4 5
+    merged 4 into 5: 1 moved, 0 there already
 
 | Command | What it does |
 |-|-|
 | `init DB` | Makes an empty database, unless there's one there |
 | `add DB A B`, `remove DB A B` | Makes or takes away a hand link, and prints the numbers that changed. A pair that its members link stays linked. `--explain` also prints the topics that the search expanded through |
 | `join DB MEMBER TOPIC`, `leave DB MEMBER TOPIC` | Edits one membership, and prints the links and numbers that changed |
+| `merge DB FROM INTO` | Moves every member of FROM to INTO, and prints the links and numbers that changed. Hand links stay where they are |
 | `threshold DB [N]` | Prints the threshold, or sets it to N (1 to 1000000) and makes and breaks links to match |
-| `apply DB [FILE]` | Makes the edits in FILE or standard input, all or none. A line is `add A B`, `remove A B`, `join M T`, `leave M T`, a `#` comment or blank |
+| `apply DB [FILE]` | Makes the edits in FILE or standard input, all or none. A line is `add A B`, `remove A B`, `join M T`, `leave M T`, `merge FROM INTO`, a `#` comment or blank |
 | `core DB TOPIC...` | Prints each topic with its number |
 | `neighbors DB TOPIC` | Prints the topics that it's linked to |
 | `members DB TOPIC`, `topics DB MEMBER` | Prints a topic's members, or a member's topics |
@@ -66,6 +69,16 @@ seen,** and the lines before it are applied. To be safe from that, write the bat
 apply it only once it's complete:
 
     $ write-edits > batch && ./knit apply db batch
+
+After such a cut, sending the whole batch again leaves what it would have left alone. To keep that
+true, **`apply` refuses a batch with a `merge` line if a second run would change any membership.** It
+exits with 2, and names the merge. Whether that happens depends on who is in the topics. It can with:
+- `merge 1 2` and then `join 7 1`, since a second run would move member 7 to 2.
+- `leave 7 2` and then `merge 1 2`, if 7 is in 1, since a second run would take 7 out of 2.
+- `merge 2 3` and then `merge 1 2`, since a second run would move 1's members on to 3.
+
+Then send the lines before the merge, the merge, and the lines after it as three batches, each once
+the one before has succeeded. A merge on its own is never refused for this.
 
 A database from before memberships works as it is, and all its links are hand links. Once it has had a
 member or another threshold, older builds refuse it.
@@ -87,7 +100,8 @@ The modules in src/, from the bottom up:
   count, and says whether they have a hand link. Any other pair's link is a hand link, so `verify`
   has nothing to check it against.
 - **linking:** joins, leaves, hand links and thresholds, which call the engine for each link that
-  comes or goes.
+  comes or goes. A merge is a leave and a join for each member, in one transaction.
+- **rerun:** plays a batch with merges twice in memory, to see whether it's safe to send again.
 - **recalculation, verify:** the full recalculation, which edits never use.
 
 Four more modules are only for the proofs, and cost nothing as it runs. **snapshot** and **sharing**
@@ -106,6 +120,10 @@ members. With ten topics of 100,000 members each, one took 2 ms. A million membe
 topics loaded in 6 s at a threshold of 2, and took 125 MB. Lowering that to 1 made 1.6 million links
 in 16 s. A new threshold reads every pair's count.
 
+Merging a topic of 100,000 members, who were each in ten topics, took 1 s among 1,000 topics, 3 s
+among 20,000 and 4 s among 200,000. It takes longer as the pairs' counts are spread over more pages:
+7 to 9 s in a file of 1.3 GB, with five million memberships.
+
 A member of very many topics is costly. The counts grow as the square of their topics, whatever the
 threshold: 5 MB with the links for 300 topics, and 290 MB without them for 3,000. Making or breaking
 all of those links grows as the cube: 1.5 s for 300 topics, and about a minute for 1,000. So set the
@@ -113,7 +131,8 @@ threshold before you load the members.
 
 The cache doesn't limit what one search, a batch's input, a command's output, a new threshold's list
 of links or `verify` holds in memory, nor the record of checksums, which is at most 4 KB for each MB
-of file.
+of file. A merge also holds FROM's members and the links that it changes, and a batch holds the
+members of every topic that its merges name.
 
 ## What's proved, and what isn't
 
@@ -132,12 +151,18 @@ src/linking.stet):
 - It sets the one hand link, membership or threshold that it was given, and changes no other.
 - Links change only through the two functions above, so each has its own search.
 
+**Proved of each merge** (`edit_merge` in src/linking.stet):
+- Afterward, FROM has no members, INTO has everyone that either had, and no other membership has
+  changed. Nor has any hand link, or the threshold.
+- The links, the pairs' counts and the numbers are right, as after a join.
+
 Those proofs cover both searches and the upkeep of the order, and no other code writes to a tree. They
 start from a sound graph whose links match its members. An empty one is that, and so is a sound one
 from before memberships, and each edit leaves one. They stop at the trees: they hold if each read in
 src/graph.stet and src/roster.stet gives back what was written there, which is only tested. They
 don't say that an edit finishes without a panic or a failure. One that doesn't finish saves nothing.
-Which links a join, a leave or a new threshold reports is only tested.
+Which links a join, a leave, a merge or a new threshold reports is only tested, and so are a merge's
+two counts.
 
 **Proved of the files:**
 - `init` doesn't save over a page file that it finds. After that, the file is only changed by the
@@ -175,11 +200,14 @@ Which links a join, a leave or a new threshold reports is only tested.
 - That edits finish, and what the commands print. After each of thousands of random edits, the tests
   compare with a slow model of the definition. Scripts run `verify` on graphs of up to 300,000 links,
   and on a million memberships.
-- That an edit is all or nothing, and is kept once it's reported. That includes a join, a leave and a
-  new threshold. A simulated machine is killed, loses power or has its disk fail at each file
-  operation, and again during recovery.
+- That an edit is all or nothing, and is kept once it's reported. That includes a join, a leave, a
+  merge and a new threshold. A simulated machine is killed, loses power or has its disk fail at
+  each file operation, and again during recovery.
 - That a cut batch and then the whole one leave what the whole one would alone. The tests cut
-  generated batches at every byte.
+  generated batches at every byte, and those with merges after every line.
+- That a batch with merges is refused just when a second run would differ. The tests try every batch
+  of up to four lines on one member and three topics.
+- That a `merge` line has the same totals as its leaves and joins.
 - That `members` and `topics` list the same memberships, and that a join reads few pages.
 - That a database gets format 3 with its first member or new threshold, and not before. Older builds
   refuse any format above 2.
