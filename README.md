@@ -144,8 +144,8 @@ members of every topic that its merges name.
 - The search reads the neighbors only of topics whose number was the lower of the link's two ends,
   and of each at most once.
 
-**Proved of each `add`, `remove`, join, leave and new threshold** (the three `edit_` functions in
-src/linking.stet):
+**Proved of each `add`, `remove`, join, leave and new threshold** (`edit_hand_link`,
+`edit_membership` and `edit_threshold` in src/linking.stet):
 - Afterward, two topics are linked exactly when they have a hand link, or at least the threshold's
   number of members are in both. Each pair's stored count is right, and so is every topic's number.
 - It sets the one hand link, membership or threshold that it was given, and changes no other.
