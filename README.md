@@ -138,7 +138,7 @@ members of every topic that its merges name.
 
 **Proved of each link that's added or removed,** whichever command caused it (`add_link` and
 `remove_link` in src/engine.stet):
-- Afterward, every topic's number meets the definition above, and no other link has changed.
+- Afterward, every topic has its right core number, and no other link has changed.
 - A number moves by one at most: up if a link was added, and down if it was removed. The topics
   that the edit returns as changed are exactly those that moved.
 - The search reads the neighbors only of topics whose number was the lower of the link's two ends,
@@ -147,7 +147,8 @@ members of every topic that its merges name.
 **Proved of each `add`, `remove`, join, leave and new threshold** (`edit_hand_link`,
 `edit_membership` and `edit_threshold` in src/linking.stet):
 - Afterward, two topics are linked exactly when they have a hand link, or at least the threshold's
-  number of members are in both. Each pair's stored count is right, and so is every topic's number.
+  number of members are in both. Each pair's count of shared members is right, and so is every
+  topic's number.
 - It sets the one hand link, membership or threshold that it was given, and changes no other.
 - Links change only through the two functions above, so each has its own search.
 
@@ -156,13 +157,15 @@ members of every topic that its merges name.
   changed. Nor has any hand link, or the threshold.
 - The links, the pairs' counts and the numbers are right, as after a join.
 
-Those proofs cover both searches and the upkeep of the order, and no other code writes to a tree. They
-start from a sound graph whose links match its members. An empty one is that, and so is a sound one
-from before memberships, and each edit leaves one. They stop at the trees: they hold if each read in
-src/graph.stet and src/roster.stet gives back what was written there, which is only tested. They
-don't say that an edit finishes without a panic or a failure. One that doesn't finish saves nothing.
-Which links a join, a leave, a merge or a new threshold reports is only tested, and so are a merge's
-two counts.
+Those proofs start from a database whose numbers, links and bookkeeping are correct. A new one is
+like that, and so is one from before memberships that passes `verify`. Each edit keeps it so, and no
+other code writes to the trees. For all of those edits, these things are only tested:
+- That the trees give back what was written to them (src/graph.stet and src/roster.stet).
+- That a command or a batch's line makes the edit that was asked for, such as a merge of FROM into
+  INTO and not the other way round.
+- That an edit finishes. One that fails or is killed is saved whole or not at all, so **it may have
+  been saved** even if it exits with 1.
+- What's printed, including the links that an edit lists and a merge's two counts.
 
 **Proved of the files:**
 - `init` doesn't save over a page file that it finds. After that, the file is only changed by the
@@ -177,9 +180,9 @@ two counts.
 
 **Proved of a batch** (`read_batch` in src/edits.stet), if its file doesn't change as it's read:
 - Input that stops in the middle of a line is refused, and nothing is applied until all of the input
-  has been accepted.
+  has been accepted. A cut just after a newline isn't seen.
 - Each edit that's read was parsed from a whole line of the input, newline included. That a good
-  batch is accepted, with each line's edit read rightly and in order, is only tested.
+  batch is accepted, and each of its lines is read rightly and applied once, in order, is only tested.
 
 **Also proved:**
 - `verify` accepts the list of pages in use only if it has each page exactly once. Making that list
@@ -188,11 +191,12 @@ two counts.
 
 **Checked on every call,** before anything is committed or printed:
 - Each page that's read has the right checksum and number, and is the version that the record of
-  checksums names. NOTES.md says which lost writes that can't show. Keeping the record is only tested.
+  checksums names. Some lost writes still can't be seen, and NOTES.md lists them. Keeping the record
+  is only tested.
 - No step of a search moves a number by more than one, or demotes a topic from another level, even
   if a tree gives a wrong answer.
-- The full recalculation checks its own answer. It's proved that an answer which passes meets the
-  definition above. Reading the graph for it, and comparing, are only tested.
+- In `verify`, the full recalculation checks its own answer. It's proved that an answer which passes
+  has the right core numbers. Reading the graph for it, and comparing, are only tested.
 
 **Only tested:**
 - That the trees give back what was written, through a small cache and across commits. The tests
@@ -203,8 +207,9 @@ two counts.
 - That an edit is all or nothing, and is kept once it's reported. That includes a join, a leave, a
   merge and a new threshold. A simulated machine is killed, loses power or has its disk fail at
   each file operation, and again during recovery.
-- That a cut batch and then the whole one leave what the whole one would alone. The tests cut
-  generated batches at every byte, and those with merges after every line.
+- That a cut batch and then the whole one leave what the whole one would alone, unless the whole one
+  is refused. Then any lines that were applied before the cut stay. The tests cut generated batches at
+  every byte, and those with merges after every line.
 - That a batch with merges is refused just when a second run would differ. The tests try every batch
   of up to four lines on one member and three topics.
 - That a `merge` line has the same totals as its leaves and joins.
