@@ -1,8 +1,5 @@
 # Notes
 
-## Open questions
-- **Should rule 11 give way for batches with a `merge` line?** The ticket has `apply` take merges in order among the other lines, but some such batches end differently when they're sent again after a cut. If member 7 is new, `merge 1 2` and then `join 7 1` leaves them in topic 1 alone, and a second run puts them in 2 as well. The ticket doesn't name rule 11, so the rule stands, and `apply` refuses just the batches whose second run would change a membership. The site then has to send that merge in a batch of its own. Taking them all would need the rule dropped, or a way to see every cut, such as a closing line.
-
 ## Rules that must always hold
 1. After any edit or recovery, every topic's core number is the one that a full recalculation gives.
 2. One link changes any number by at most one: up if it's added, and down if it's removed.
@@ -44,8 +41,9 @@
 - `apply` reports a batch's first bad line. A last line with no newline is reported as cut short, whatever else is wrong with it.
 - Once all its lines are well formed, a batch is refused if running it twice would leave other memberships than running it once. That depends on who is in the topics at the time. The line that's named is a merge that would move someone in just one of the two runs.
 - A batch's lines may end with a carriage return and a newline. A byte-order mark at its start is skipped, and one with no newline after it counts as a cut line.
-- `apply` counts a topic once for each link that promotes, demotes or searches it. The links of one `join` or `leave` line are made or broken in increasing order.
-- In `apply`'s totals, a `merge` line counts as `leave M FROM` and then `join M INTO` for each member that FROM has by then, in increasing order. A batch with one always prints the third line.
+- Apart from merges, `apply` counts a topic once for each link that promotes, demotes or searches it. The links of one `join` or `leave` line are made or broken in increasing order.
+- In `apply`'s totals, a `merge` line counts the links and numbers that the `merge` command would list. A topic whose number ends k higher is promoted k times, and one that ends k lower is demoted k times. `searched` counts the searches that were really run.
+- In the third line of totals, a `merge` line counts as `leave M FROM` and then `join M INTO` for each member that FROM has by then. A batch with one always prints that line.
 - `threshold DB N` counts only the links that came or went, so never a pair that has a hand link.
 - The page file never shrinks. Pages that removals free are used again.
 - A page is out of date, as after a lost write, if its checksum isn't the one in the record that the header leads to. So all that a command reads is from one commit.

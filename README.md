@@ -212,7 +212,7 @@ other code writes to the trees. For all of those edits, these things are only te
   every byte, and those with merges after every line.
 - That a batch with merges is refused just when a second run would differ. The tests try every batch
   of up to four lines on one member and three topics.
-- That a `merge` line has the same totals as its leaves and joins.
+- That a `merge` line's totals count the links and numbers that the `merge` command would list.
 - That `members` and `topics` list the same memberships, and that a join reads few pages.
 - That a database gets format 3 with its first member or new threshold, and not before. Older builds
   refuse any format above 2.

@@ -3,7 +3,7 @@
 import ./edits { Edit, Line }
 import ./engine { Link }
 import ./graph { Revision, Topic }
-import ./linking { Change, Merge }
+import ./linking { Change, Merge, Merged }
 import ./order
 import ./pager { Database, Pager }
 import ./rerun
@@ -67,12 +67,24 @@ pub fn merge(database: Database, pair: Merge) -> Text {
 
 // Lists the links that went, those that came, and then each topic whose number ends up different.
 fn describe_changes(changes: [Change]) -> Text {
-  var output = "", moves = Map<Topic, (Int, Int)>()
+  var output = ""
   links = changes.map(change => (change.is_added, change.link.a, change.link.b))
   for (is_added, a, b) in links.sorted() {
     output.add("{if is_added { "linked" } else { "unlinked" }} {a} and {b}\n")
   }
 
+  moves = whole_moves(changes)
+  for topic in moves.keys().sorted() {
+    (first, last) = moves[topic]
+    if first != last { output.add("{topic}: {first} -> {last}\n") }
+  }
+
+  output
+}
+
+// Returns the first and last numbers of each topic that any of the changes moved.
+fn whole_moves(changes: [Change]) -> Map<Topic, (Int, Int)> {
+  var moves = Map<Topic, (Int, Int)>()
   for Change { is_added, revision, .. } in changes {
     step = if is_added { 1 } else { -1 }
     for topic in revision.changed {
@@ -80,12 +92,7 @@ fn describe_changes(changes: [Change]) -> Text {
     }
   }
 
-  for topic in moves.keys().sorted() {
-    (first, last) = moves[topic]
-    if first != last { output.add("{topic}: {first} -> {last}\n") }
-  }
-
-  output
+  moves
 }
 
 pub fn threshold(database: Database) -> Text {
@@ -142,13 +149,22 @@ fn apply_one(edit pages: Pager, step: Edit, edit totals: Totals) {
       if is_added { totals.joined += 1 } else { totals.left += 1 }
       for change in changes { totals.count_link(change.revision, change.is_added) }
     }
-    :merge(pair) => {
-      merged = linking.merge(edit pages, pair)
-      totals.left += merged.moved + merged.already_there
-      totals.joined += merged.moved
-      totals.unchanged_members += merged.already_there
-      for change in merged.changes { totals.count_link(change.revision, change.is_added) }
-    }
+    :merge(pair) => totals.count_merge(linking.merge(edit pages, pair))
+  }
+}
+
+// Counts what the `merge` command would list, so not a number that moves and comes back.
+fn Totals.count_merge(edit self, merged: Merged) {
+  @left += merged.moved + merged.already_there
+  @joined += merged.moved
+  @unchanged_members += merged.already_there
+  for change in merged.changes {
+    @searched += change.revision.expanded.size
+    if change.is_added { @added += 1 } else { @removed += 1 }
+  }
+
+  for _, (first, last) in whole_moves(merged.changes) {
+    if last > first { @promotions += last - first } else { @demotions += first - last }
   }
 }
 

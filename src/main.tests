@@ -589,7 +589,7 @@ fn expect_members(site: Site) {
   }
 }
 
-test "a merge line has the totals of its leaves and joins" with scenarios {
+test "a merge line counts the links and memberships of its leaves and joins" with scenarios {
   var taken = 0
   with_random_sites((edit rng, start, pages) => {
     var site = start
@@ -602,11 +602,75 @@ test "a merge line has the totals of its leaves and joins" with scenarios {
     expect_stored(site)
     expect_members(site)
     write_file("db/pages", pages)
-    expect run_command("apply db", input: "leave 9 1\n" + lines.map(line => line.1).join(""))
-      == outcome
+    spelled = run_command("apply db", input: "leave 9 1\n" + lines.map(line => line.1).join(""))
+    expect outcome == CommandResult { stdout: outcome.stdout } and outcome.stdout.lines().size == 3
+    for at in [0, 2] {
+      expect outcome.stdout.lines()[at] == spelled.stdout.lines()[at]
+    }
   })
 
   expect taken >= 15
+}
+
+test "a merge line doesn't count a number that moves and comes back" with scenarios {
+  scenarios.run(main, autostart: false, () => {
+    prints("init db", "created\n")
+    expect run_command("apply db", input: "join 5 1\njoin 5 3\n").exit_code == 0
+    applies(
+      "merge 1 2\n",
+      "1 added, 1 removed, 0 unchanged\n1 promoted, 1 demoted, 4 searched\n"
+        + "1 joined, 1 left, 0 unchanged\n",
+    )
+  })
+}
+
+test "a merge line counts each number by how far it ends from where it began" with scenarios {
+  with_random_sites((edit rng, start, _) => {
+    var site = start
+    from = rng.below(topics.size)
+    into = (from + 1 + rng.below(topics.size - 1)) % topics.size
+    site.merge(from, into)
+    (was, now) = (start.graph().cores(), site.graph().cores())
+    rises = List.filled_by(topics.size, index => now[index] - was[index])
+    (promoted, demoted) = (rises.sum(rise => max(rise, 0)), rises.sum(rise => max(-rise, 0)))
+
+    outcome = run_command("apply db", input: "merge {topics[from]} {topics[into]}\n")
+    expect outcome.stdout.contains("\n{promoted} promoted, {demoted} demoted, ")
+  })
+}
+
+test "merges and a threshold, beside a ladder and three pairs" with scenarios {
+  scenarios.run(main, autostart: false, () => {
+    prints("init db", "created\n")
+    prints("threshold db 2", "threshold 2: 0 linked, 0 unlinked\n")
+    applies(
+      "add 100 102\nadd 101 103\nadd 102 104\nadd 103 105\nadd 102 103\nadd 104 100\n"
+        + "add 105 101\nadd 104 105\njoin 1 100\njoin 1 1\njoin 2 101\njoin 2 1\njoin 3 1\n"
+        + "join 3 3\nadd 24 25\nadd 22 23\nadd 20 21\njoin 13 10\njoin 13 20\njoin 12 10\n"
+        + "join 12 22\njoin 11 10\njoin 11 24\n",
+      "11 added, 0 removed, 0 unchanged\n18 promoted, 0 demoted, 19 searched\n"
+        + "12 joined, 0 left, 0 unchanged\n",
+    )
+    prints("threshold db 1", "threshold 1: 6 linked, 0 unlinked\n")
+    prints(
+      "merge db 1 2",
+      "merged 1 into 2: 3 moved, 0 there already\n"
+        + "unlinked 1 and 3\nunlinked 1 and 100\nunlinked 1 and 101\n"
+        + "linked 2 and 3\nlinked 2 and 100\nlinked 2 and 101\n1: 2 -> 0\n2: 0 -> 2\n",
+    )
+    prints(
+      "merge db 10 11",
+      "merged 10 into 11: 3 moved, 0 there already\n"
+        + "unlinked 10 and 20\nunlinked 10 and 22\nunlinked 10 and 24\n"
+        + "linked 11 and 20\nlinked 11 and 22\nlinked 11 and 24\n10: 1 -> 0\n11: 0 -> 1\n",
+    )
+    applies(
+      "add 30 31\njoin 7 30\njoin 8 30\njoin 8 31\nmerge 30 31\n",
+      "1 added, 0 removed, 0 unchanged\n2 promoted, 0 demoted, 2 searched\n"
+        + "4 joined, 2 left, 1 unchanged\n",
+    )
+    prints("top db", "2 2\n100 2\n101 2\n102 2\n103 2\n104 2\n105 2\n")
+  })
 }
 
 test "with merges too, a cut batch and then the whole one end as the whole one does"
