@@ -1,0 +1,44 @@
+#!/bin/sh
+# Runs merges and thresholds that are only quick if their links come and go in a good order.
+set -eu
+
+# Each takes a second or two, and a bad order takes minutes. A busy machine doesn't use up CPU time.
+quickly() {
+  (ulimit -t 20 && exec "$PROGRAM" "$@") > out || { echo "$*: failed or stalled"; exit 1; }
+}
+
+expect_line() {
+  grep -q "^$1" out || { echo "expected '$1...', but got: $(head -n 3 out)"; exit 1; }
+}
+
+expect_sound() {
+  "$PROGRAM" verify db > out
+  expect_line "ok: $1"
+}
+
+# Starts a database with this threshold and the edits in standard input.
+load() {
+  rm -rf db
+  "$PROGRAM" init db > out
+  "$PROGRAM" threshold db "$1" > out
+  "$PROGRAM" apply db > out
+}
+
+# A ring-shaped ladder has three links for each topic, and 400 get their third from topic 1.
+awk -v n=50000 'BEGIN {
+  for (i = 0; i < n; i++) {
+    a = 100 + 2*i; b = 100 + 2*((i+1) % n)
+    print "add", a, b; print "add", a+1, b+1
+    if (i % 250) print "add", a, a+1; else { print "join", m++, a; print "join", m++, a+1 }
+  }
+  for (j = 0; j < 100000; j++) {
+    print "join", j, 1
+    if (j >= m) for (t = 3; t < 12; t++) print "join", j, t
+  }
+}' | load 1
+quickly merge db 1 2
+test "$(grep -c '^unlinked' out) $(grep -c '^linked' out) $(grep -c -- '->' out)" = "409 409 2"
+echo "merge 2 1" | quickly apply db
+expect_line "409 added, 409 removed"
+expect_line "9 promoted, 9 demoted"
+expect_sound "100010 topics, 150245 links"
