@@ -187,3 +187,41 @@ test "a join or a leave doesn't read the topics' members" {
     expect 0 < reads_of(database, Membership { member: 500, topic: 3 }, is_in) < 30
   }
 }
+
+// Links topics into a ring, in which each has just `core` links. It's a plain ring for 2, a ladder
+// for 3, and for 4 each topic is also linked to the next but one.
+fn tight_ring(ring: [Topic], core: Int) -> List<Link> {
+  var links = List<Link>()
+  for at, a in ring {
+    links.push(Link { a, b: ring[(at + 1) % ring.size] })
+    if core == 3 and at < ring.size / 2 { links.push(Link { a, b: ring[at + ring.size / 2] }) }
+    if core == 4 { links.push(Link { a, b: ring[(at + 2) % ring.size] }) }
+  }
+
+  links
+}
+
+test "a merge searches a core a few times at most, however many of its topics lean on the merge" {
+  var rng = random.new(each(1..=2)), ring = List.filled_by(200, at => Topic(at + 10))
+  match each(0..3) {
+    0 => {}
+    1 => ring.reverse()
+    else => rng.shuffle(edit ring)
+  }
+
+  var links = tight_ring(ring, each(2..=4))
+  rng.shuffle(edit links)
+  with_graph((edit pager) => {
+    // In place of some links, each end shares a member with topic 1.
+    for link in links[25..] { _ = set_hand_link(edit pager, link, true) }
+    for member, end in links[..25].flat_map(link => [link.a, link.b]) {
+      for topic in [1, end] {
+        _ = set_membership(edit pager, Membership { member, topic }, true)
+      }
+    }
+
+    changes = merge(edit pager, Merge { from: 1, into: 2 }).changes
+    expect changes.sum(change => change.revision.expanded.size) <= 5 * ring.size
+    _ = verify.check(edit pager)
+  })
+}
