@@ -100,7 +100,8 @@ The modules in src/, from the bottom up:
   count, and says whether they have a hand link. Any other pair's link is a hand link, so `verify`
   has nothing to check it against.
 - **linking:** joins, leaves, hand links and thresholds, which call the engine for each link that
-  comes or goes. A merge is a leave and a join for each member, in one transaction.
+  comes or goes. A merge moves all its members first, and then updates each pair's count once. Its
+  new links come before the old ones go.
 - **rerun:** plays a batch with merges twice in memory, to see whether it's safe to send again.
 - **recalculation, verify:** the full recalculation, which edits never use.
 

@@ -134,14 +134,7 @@ pub fn edit_membership(
   }
 
   Membership { member, topic } = membership
-  topics = mirror.topics(edit pager, member)
-  if topics.has(topic) == is_in { return none }
-  if is_in {
-    mirror.put_membership(edit pager, membership)
-  } else {
-    mirror.delete_membership(edit pager, membership)
-  }
-
+  topics = try write_membership(edit pager, edit mirror, membership, is_in)
   threshold = mirror.read_threshold(edit pager)
   step = if is_in { 1 } else { -1 }
   spec agreed = mirror.agrees
@@ -187,7 +180,26 @@ pub fn edit_membership(
   changes
 }
 
-// The links match the stored counts, which a join or a leave may not have finished updating.
+// Sets a membership, but not the counts. Returns the topics that the member was in, or none if it
+// was that way already.
+fn write_membership(
+  edit pager: Pager,
+  edit mirror: Mirror,
+  membership: Membership,
+  is_in: Bool,
+) -> List<Topic>? {
+  topics = mirror.topics(edit pager, membership.member)
+  if topics.has(membership.topic) == is_in { return none }
+  if is_in {
+    mirror.put_membership(edit pager, membership)
+  } else {
+    mirror.delete_membership(edit pager, membership)
+  }
+
+  topics
+}
+
+// The links match the stored counts, which an edit may not have finished updating.
 spec fn follows_counts(mirror: Mirror) -> Bool {
   is_sound(mirror) and every a: Topic, b: Topic {
     if a < b {
@@ -226,7 +238,7 @@ fn recount(
   set_link(edit pager, edit mirror, link, now.are_enough(threshold))
 }
 
-// Has each member of one topic, in increasing order, leave it and then join the other.
+// Moves every member of one topic to the other, and then makes and breaks links to match.
 pub fn merge(edit pager: Pager, topics: Merge) -> Merged {
   var mirror = new_mirror()
   edit_merge(edit pager, edit mirror, topics)
@@ -267,13 +279,10 @@ pub fn edit_merge(edit pager: Pager, edit mirror: Mirror, topics: Merge) -> Merg
   Merge { from, into } = topics
   members = mirror.members(edit pager, from)
   spec agreed = mirror.agrees
-  var merged = Merged {}
+  var merged = Merged {}, losses = Backlog { topic: from }, gains = Backlog { topic: into }
   for done, member in members {
-    invariant if mirror.agrees {
-      agreed and is_in_step(mirror) and mirror.threshold == was.threshold
-    }
-
-    invariant if mirror.agrees { keeps_hand_links(was, mirror) }
+    invariant losses.topic == from and gains.topic == into
+    invariant if mirror.agrees { agreed and is_behind_by(mirror, losses, gains) }
     invariant if mirror.agrees {
       every who: Member, topic: Topic {
         mirror.memberships.has(who, topic)
@@ -285,20 +294,154 @@ pub fn edit_merge(edit pager: Pager, edit mirror: Mirror, topics: Merge) -> Merg
       }
     }
 
-    left = edit_membership(edit pager, edit mirror, Membership { member, topic: from }, false)
-      else fail Damaged { what: "topic {from} lists member {member}, who isn't in it" }
-    merged.changes.append(left)
+    if not losses.set_member(edit pager, edit mirror, member, false) {
+      fail Damaged { what: "topic {from} lists member {member}, who isn't in it" }
+    }
 
-    joined = edit_membership(edit pager, edit mirror, Membership { member, topic: into }, true)
-    if joined is some(changes) {
+    if gains.set_member(edit pager, edit mirror, member, true) {
       merged.moved += 1
-      merged.changes.append(changes)
     } else {
       merged.already_there += 1
     }
   }
 
+  merged.changes = relink(edit pager, edit mirror, losses, gains)
   merged
+}
+
+// What has yet to be added to the stored counts that one topic has with the others.
+data Backlog { topic: Topic, steps: Map<Topic, Int> = Map() }
+
+spec fn Backlog.step(self, a: Topic, b: Topic) -> Int {
+  if a == @topic { @steps.get(b) else 0 } else if b == @topic { @steps.get(a) else 0 } else { 0 }
+}
+
+// How far a pair's count would still be from the truth, with the backlog added to it.
+spec fn Backlog.gap(self, mirror: Mirror, a: Topic, b: Topic) -> Int {
+  mirror.memberships.shared(a, b) - mirror.pairs.count(a, b) - @step(a, b)
+}
+
+spec fn is_behind_by(mirror: Mirror, losses: Backlog, gains: Backlog) -> Bool {
+  every a: Topic, b: Topic {
+    if a < b { losses.gap(mirror, a, b) == gains.step(a, b) }
+  }
+}
+
+// Has a member join or leave the topic, and puts off the counts. Returns false if the membership
+// was that way already.
+fn Backlog.set_member(
+  edit self,
+  edit pager: Pager,
+  edit mirror: Mirror,
+  member: Member,
+  is_in: Bool,
+) -> Bool {
+  spec was = old mirror
+  claim if mirror.agrees { old mirror.agrees }
+  claim if succeeds and mirror.agrees {
+    mirror.memberships.are_set(was.memberships, member, @topic, is_in)
+      and every a: Topic, b: Topic {
+        if a < b { @gap(mirror, a, b) == (old self).gap(was, a, b) }
+      }
+  }
+
+  membership = Membership { member, topic: @topic }
+  topics = write_membership(edit pager, edit mirror, membership, is_in) else return false
+  for done, other in topics {
+    invariant every seen: Topic {
+      gain = if seen == @topic { 0 } else { topics[..done].count_of(seen) }
+      (@steps.get(seen) else 0)
+        == ((old @steps).get(seen) else 0) + if is_in { gain } else { -gain }
+    }
+
+    if other != @topic {
+      @steps.get_or_insert(other, 0) += if is_in { 1 } else { -1 }
+    }
+  }
+
+  proof if mirror.agrees {
+    prove every a: Topic, b: Topic {
+      if a < b { @gap(mirror, a, b) == (old self).gap(was, a, b) }
+    } by {
+      if a < b {
+        mirror.memberships.shared_after_set(was.memberships, member, @topic, a, b)
+      }
+    }
+  }
+
+  true
+}
+
+// Brings the topic's count with one other up to date. Returns none if no link came or went.
+fn Backlog.settle(
+  edit self,
+  edit pager: Pager,
+  edit mirror: Mirror,
+  other: Topic,
+  threshold: Threshold,
+) -> Change? {
+  proved require if mirror.agrees { follows_counts(mirror) and threshold == mirror.threshold }
+  claim if mirror.agrees { old mirror.agrees }
+  claim every seen: Topic {
+    @steps.has(seen) == ((old @steps).has(seen) and seen != other)
+  }
+
+  claim if succeeds and mirror.agrees {
+    follows_counts(mirror) and keeps_hand_links(old mirror, mirror) and every a: Topic, b: Topic {
+      if a < b { @gap(mirror, a, b) == (old self).gap(old mirror, a, b) }
+    }
+  }
+
+  step = try @steps.swap_remove(other)
+  link = Link { a: min(other, @topic), b: max(other, @topic) }
+  revision = try recount(edit pager, edit mirror, link, step, threshold)
+  Change { link, is_added: step > 0, revision }
+}
+
+// Settles a merge's counts. The new links come before the old ones go, so that a core which needs
+// one or the other doesn't fall and rise again for each.
+fn relink(
+  edit pager: Pager,
+  edit mirror: Mirror,
+  take losses: Backlog,
+  take gains: Backlog,
+) -> List<Change> {
+  spec was = old mirror
+  proved require if mirror.agrees {
+    follows_counts(mirror) and is_behind_by(mirror, losses, gains)
+  }
+
+  claim if mirror.agrees { old mirror.agrees }
+  claim if succeeds and mirror.agrees { is_in_step(mirror) and keeps_hand_links(was, mirror) }
+
+  threshold = mirror.read_threshold(edit pager)
+  spec agreed = mirror.agrees
+  var changes = List<Change>()
+  gaining = gains.steps.keys().sorted()
+  for done, other in gaining {
+    invariant every left, _ in gains.steps { gaining[done..].has(left) }
+    invariant if mirror.agrees { agreed and follows_counts(mirror) }
+    invariant if mirror.agrees { keeps_hand_links(was, mirror) }
+    invariant if mirror.agrees { is_behind_by(mirror, losses, gains) }
+
+    if gains.settle(edit pager, edit mirror, other, threshold) is some(change) {
+      changes.push(change)
+    }
+  }
+
+  losing = losses.steps.keys().sorted()
+  for done, other in losing {
+    invariant every left, _ in losses.steps { losing[done..].has(left) }
+    invariant if mirror.agrees { agreed and follows_counts(mirror) }
+    invariant if mirror.agrees { keeps_hand_links(was, mirror) }
+    invariant if mirror.agrees { is_behind_by(mirror, losses, gains) }
+
+    if losses.settle(edit pager, edit mirror, other, threshold) is some(change) {
+      changes.push(change)
+    }
+  }
+
+  changes
 }
 
 pub fn set_threshold(edit pager: Pager, threshold: Threshold) -> Relinked {

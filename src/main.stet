@@ -84,16 +84,18 @@ claim never uses btree.Tree.remove except [
   mirror.Mirror.delete_pair,
 ]
 
-// Every write is part of one of the three edits that are proved to keep the links in step.
+// Every write is part of one of the four edits that are proved to keep the links in step.
 claim never uses btree.Tree.put except [
   linking.edit_hand_link,
   linking.edit_membership,
+  linking.edit_merge,
   linking.edit_threshold,
 ]
 
 claim never uses btree.Tree.remove except [
   linking.edit_hand_link,
   linking.edit_membership,
+  linking.edit_merge,
   linking.edit_threshold,
 ]
 

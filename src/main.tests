@@ -618,7 +618,7 @@ test "a merge line doesn't count a number that moves and comes back" with scenar
     expect run_command("apply db", input: "join 5 1\njoin 5 3\n").exit_code == 0
     applies(
       "merge 1 2\n",
-      "1 added, 1 removed, 0 unchanged\n1 promoted, 1 demoted, 4 searched\n"
+      "1 added, 1 removed, 0 unchanged\n1 promoted, 1 demoted, 2 searched\n"
         + "1 joined, 1 left, 0 unchanged\n",
     )
   })
