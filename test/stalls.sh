@@ -42,3 +42,21 @@ echo "merge 2 1" | quickly apply db
 expect_line "409 added, 409 removed"
 expect_line "9 promoted, 9 demoted"
 expect_sound "100010 topics, 150245 links"
+
+# Each member of topic 0 is also in one of a separate pair, and the lowest has the newest pair.
+awk -v n=100000 'BEGIN {
+  for (m = 0; m < n; m++) print "add", 2*m+2, 2*m+3
+  for (m = 0; m < n; m++) { print "join", n-m, 0; print "join", n-m, 2*m+2 }
+}' | load 1
+quickly merge db 0 1
+expect_line "merged 0 into 1: 100000 moved"
+expect_sound "200001 topics, 200000 links"
+
+# The same pairs are linked by hand from the highest down, and a threshold links them to topic 0.
+awk -v n=50000 'BEGIN {
+  for (m = n-1; m >= 0; m--) print "add", 2*m+2, 2*m+3
+  for (m = 0; m < n; m++) { print "join", m, 0; print "join", m, 2*m+2 }
+}' | load 2
+quickly threshold db 1
+expect_line "threshold 1: 50000 linked, 0 unlinked"
+expect_sound "100001 topics, 100000 links"
