@@ -102,6 +102,8 @@ The modules in src/, from the bottom up:
 - **linking:** joins, leaves, hand links and thresholds, which call the engine for each link that
   comes or goes. A merge moves all its members first, and then updates each pair's count once. Its
   new links come before the old ones go.
+- **rounds:** orders the links that a merge or a threshold makes. A topic that gains many gets a
+  random sample of them first, so that it's seldom searched, whatever order the ids are in.
 - **rerun:** plays a batch with merges twice in memory, to see whether it's safe to send again.
 - **recalculation, verify:** the full recalculation, which edits never use.
 

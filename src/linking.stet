@@ -6,6 +6,7 @@ import ./mirror { Mirror }
 import ./page { Damaged }
 import ./pager { Pager }
 import ./roster { Member, Membership, Reasons, Threshold }
+import ./rounds
 
 // What became of a link when its hand link was set or taken away.
 pub type Outcome = changed(Revision) | unchanged | kept_by_members
@@ -417,7 +418,7 @@ fn relink(
   threshold = mirror.read_threshold(edit pager)
   spec agreed = mirror.agrees
   var changes = List<Change>()
-  gaining = gains.steps.keys().sorted()
+  gaining = rounds.order_neighbors(gains.topic, gains.steps.keys())
   for done, other in gaining {
     invariant every left, _ in gains.steps { gaining[done..].has(left) }
     invariant if mirror.agrees { agreed and follows_counts(mirror) }
@@ -465,7 +466,8 @@ pub fn edit_threshold(edit pager: Pager, edit mirror: Mirror, threshold: Thresho
   mirror.put_threshold(edit pager, threshold)
 
   is_lower = threshold < was
-  pairs = mirror.pairs_sharing(edit pager, min(was, threshold), max(was, threshold))
+  var pairs = mirror.pairs_sharing(edit pager, min(was, threshold), max(was, threshold))
+  if is_lower { rounds.order_links(edit pairs) }
   spec agreed = mirror.agrees
   var count = 0
   for done, (a, b) in pairs {
