@@ -101,7 +101,7 @@ The modules in src/, from the bottom up:
   has nothing to check it against.
 - **linking:** joins, leaves, hand links and thresholds, which call the engine for each link that
   comes or goes. A merge moves all its members first, and then updates each pair's count once. Its
-  new links come before the old ones go.
+  new links come before the old ones go, apart from those of a large merge whose searches are short.
 - **rounds:** orders the links that a merge or a threshold makes. A topic that gains many gets a
   random sample of them first, so that it's seldom searched, whatever order the ids are in.
 - **rerun:** plays a batch with merges twice in memory, to see whether it's safe to send again.

@@ -399,8 +399,15 @@ fn Backlog.settle(
   Change { link, is_added: step > 0, revision }
 }
 
-// Settles a merge's counts. The new links come before the old ones go, so that a core which needs
-// one or the other doesn't fall and rise again for each.
+// A large merge is usually quickest if each old link goes just before its new one comes, since the
+// graph then keeps its shape. But a core that needs one or the other would fall and rise for each.
+// So that's only done once enough links have changed to pay for the searches so far. Any other old
+// link waits until all the new ones are there, and from then on numbers only fall.
+fn may_unlink_early(links_changed: Int, searched: Int) -> Bool {
+  links_changed >= 1000 + searched / 4
+}
+
+// Settles a merge's counts.
 fn relink(
   edit pager: Pager,
   edit mirror: Mirror,
@@ -417,7 +424,7 @@ fn relink(
 
   threshold = mirror.read_threshold(edit pager)
   spec agreed = mirror.agrees
-  var changes = List<Change>()
+  var changes = List<Change>(), searched = 0
   gaining = rounds.order_neighbors(gains.topic, gains.steps.keys())
   for done, other in gaining {
     invariant every left, _ in gains.steps { gaining[done..].has(left) }
@@ -425,7 +432,14 @@ fn relink(
     invariant if mirror.agrees { keeps_hand_links(was, mirror) }
     invariant if mirror.agrees { is_behind_by(mirror, losses, gains) }
 
+    if may_unlink_early(changes.size, searched)
+        and losses.settle(edit pager, edit mirror, other, threshold) is some(change) {
+      searched += change.revision.expanded.size
+      changes.push(change)
+    }
+
     if gains.settle(edit pager, edit mirror, other, threshold) is some(change) {
+      searched += change.revision.expanded.size
       changes.push(change)
     }
   }

@@ -211,17 +211,40 @@ test "a merge searches a core a few times at most, however many of its topics le
 
   var links = tight_ring(ring, each(2..=4))
   rng.shuffle(edit links)
+  expect searches_of(merge_beside(links, 25, [])) <= 5 * ring.size
+}
+
+test "nor does a merge that changes enough links to break some early" {
+  var links = tight_ring(List.filled_by(1000, at => Topic(at + 2000)), 3)
+  var rng = random.new(1)
+  rng.shuffle(edit links)
+  changes = merge_beside(links, 100, List.filled_by(1500, at => Topic(at + 10)))
+  expect searches_of(changes) <= 4 * changes.size + 5 * links.size
+}
+
+test "a large merge doesn't raise all its neighbors, only to lower them again" {
+  changes = merge_beside([], 0, List.filled_by(3000, at => Topic(at + 10)))
+  expect changes.size == 6000
+  expect changes.count(change => change.revision.level == 2) <= changes.size / 4
+}
+
+// Merges topic 1 into 2. It shares a member with each of the others, and with both ends of the
+// first few links. The rest are hand links.
+fn merge_beside(links: [Link], few: Size, others: [Topic]) -> List<Change> {
+  var changes = List<Change>()
   with_graph((edit pager) => {
-    // In place of some links, each end shares a member with topic 1.
-    for link in links[25..] { _ = set_hand_link(edit pager, link, true) }
-    for member, end in links[..25].flat_map(link => [link.a, link.b]) {
-      for topic in [1, end] {
+    for link in links[few..] { _ = set_hand_link(edit pager, link, true) }
+    for member, other in links[..few].flat_map(link => [link.a, link.b]) + others {
+      for topic in [1, other] {
         _ = set_membership(edit pager, Membership { member, topic }, true)
       }
     }
 
     changes = merge(edit pager, Merge { from: 1, into: 2 }).changes
-    expect changes.sum(change => change.revision.expanded.size) <= 5 * ring.size
     _ = verify.check(edit pager)
   })
+
+  changes
 }
+
+fn searches_of(changes: [Change]) -> Int { changes.sum(change => change.revision.expanded.size) }
