@@ -855,6 +855,18 @@ test "whatever fails, init makes a whole database or none" with scenarios {
   scenarios.run(main, autostart: false, () => check_crashes("init db"))
 }
 
+const may_be_saved = "the edit may have been saved"
+
+test "a merge whose second sync fails says that it may have been saved" with scenarios {
+  scenarios.run(main, autostart: false, () => {
+    prints("init db", "created\n")
+    prints("join db 5 1", "member 5 joined 1\n")
+    main_host().edit_disk((edit disk) => disk.syncs_before_failure = 1)
+    refuses("merge db 1 2", 1, "\"db\": the system reported an error, and {may_be_saved}")
+    prints("topics db 5", "2\n")
+  })
+}
+
 table Concurrent | arguments: Str {
   init           | "init db"
   add            | "add db 1 4"
