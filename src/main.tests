@@ -3,8 +3,8 @@ import random
 import sim
 import tasks
 import server/scenarios {
-  CommandResult, check_all_or_nothing, check_concurrent, main_host, read_file_bytes, run_command,
-  start_command, write_file,
+  CommandResult, check_all_or_nothing, check_concurrent, main_host, read_file_bytes, remove_file,
+  run_command, start_command, write_file,
 }
 import ./model { Site, differences }
 import ./page
@@ -864,6 +864,42 @@ test "a merge whose second sync fails says that it may have been saved" with sce
     main_host().edit_disk((edit disk) => disk.syncs_before_failure = 1)
     refuses("merge db 1 2", 1, "\"db\": the system reported an error, and {may_be_saved}")
     prints("topics db 5", "2\n")
+  })
+}
+
+test "whichever call fails, an edit that doesn't say it may have been saved has saved nothing"
+    with scenarios {
+  arguments = each(
+    "add db 1 4",
+    "remove db 1 2",
+    "join db 7 4",
+    "leave db 7 1",
+    "merge db 3 4",
+    "threshold db 2",
+    "--cache-pages 3 apply db edits",
+  )
+  with_member(() => {
+    write_file("edits", "add 4 5\nmerge 1 2\n")
+    pages = read_file_bytes("db/pages") else panic("init made the page file")
+
+    var calls = 0, warnings = 0, has_failed = true
+    while has_failed {
+      write_file("db/pages", pages)
+      if read_file_bytes("db/redo") is not none { remove_file("db/redo") }
+      main_host().edit_disk((edit disk) => disk.failing_calls = [calls])
+      outcome = run_command(arguments)
+      main_host().edit_disk((edit disk) => has_failed = disk.failing_calls.is_empty())
+      if outcome.stderr.contains(may_be_saved) {
+        expect outcome.exit_code == 1
+        warnings += 1
+      } else if outcome.exit_code != 0 {
+        expect outcome.exit_code == 1 and files_of("db")[..2] == [pages, none]
+      }
+
+      calls += 1
+    }
+
+    expect warnings > 0
   })
 }
 

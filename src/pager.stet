@@ -195,6 +195,12 @@ pub fn read<T: Owned, E>(database: Database, work: fn(edit Pager) -> T fails E) 
 pub fn change<T: Owned, E>(database: Database, work: fn(edit Pager) -> T fails E) -> T {
   claim if succeeds { Pager.commit returned _ }
 
+  // Renaming the log is the commit, so no plain failure is reported once that's been tried.
+  claim if fails io.Error(_) { io.Folder.rename never called }
+
+  // The runtime complains of a file that's just dropped after a failed sync.
+  claim after io.File.sync(_) failed _ { io.File.close called }
+
   (folder, _lock) = lock_folder(database.folder)
   if not folder.exists(pages_name) { fail NoDatabase {} }
   pages = folder.open_to_write(pages_name, create: false)
