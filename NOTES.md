@@ -19,6 +19,7 @@
 16. A build from before memberships refuses a database that has members, or a threshold other than 1.
 17. After a merge, FROM has no members, INTO has everyone that either had, and no other membership has changed.
 18. A merge is saved with all its links and numbers, or not at all.
+19. An edit that exits with 1, and doesn't say that it may have been saved, has saved nothing.
 
 ## Other rules
 - A topic is a whole number from 0 to 2^63 - 1, like a database's id. The ids may be as sparse as you like.
@@ -31,7 +32,7 @@
 - A link has no direction or weight. Two topics are linked once or not at all, and a topic can't be linked to itself.
 - Each link in `apply` has its own search, even where that makes a load slow. Some loads take time that grows about as the square of their size, and README.md has the figures.
 - Adding a hand link or a membership that's there, removing one that isn't, or setting the threshold that's set, succeeds and changes nothing. So an edit that failed or was interrupted can simply be run again.
-- An edit that exits with 1, or is killed, may still have been saved whole.
+- An edit that fails once it has tried to commit exits with 1, and says `the edit may have been saved`. One that's killed may also have been saved whole. `init` isn't an edit, and can simply be run again.
 - A query may show an edit that was never reported as done, because it was killed or failed at its commit, and that a power cut then undoes. Running the edit again settles it.
 - If an edit is committed but can't be copied into the page file, as on a full disk, it exits with 0 and a warning. Queries see it, and later edits fail until it can be copied.
 - A writer waits for all other commands on its database, and a reader waits for a writer, with no time limit.

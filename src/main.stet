@@ -11,8 +11,9 @@ import ./linking
 import ./mirror
 import ./page { Damaged }
 import ./pager { CachePages, Database, NoDatabase }
-import ./redo_log
+import ./redo_log { MaybeSaved }
 import ./roster { Member, Membership, Threshold }
+import ./syncing
 
 // Once it's made, the page file is only changed by the replay of a log, which has to be committed.
 // And once a database is locked, none of its files is looked up by the database's path.
@@ -23,7 +24,7 @@ claim never uses files except [
   io.Folder.open,
   io.File.size,
   io.File.read_exact,
-  io.Folder.sync,
+  syncing.sync_folder,
   io.Folder.open_to_write,
   pager.create,
   redo_log.start_draft,
@@ -36,6 +37,10 @@ claim never uses files except [
 claim before redo_log.RedoLog.replay(_, _, _) {
   redo_log.Draft.commit returned _ or redo_log.open_committed returned some(_)
 }
+
+// Nothing is left open after its sync fails.
+claim never uses io.File.sync except [syncing.sync_file]
+claim never uses io.Folder.sync except [syncing.sync_folder]
 
 // A batch is only applied once all of it has been read and accepted.
 claim before commands.apply(_, batch) {
@@ -183,6 +188,7 @@ fn main() -> u8 {
   output = run(options) catch e {
     return match e {
       io.Error(error) => report(exit_failed, "{error}")
+      MaybeSaved(late) => report(exit_failed, "{late.cause}, and the edit may have been saved")
       Problem(problem) => report(exit_bad_request, problem.message)
       BadLine(line) => report(exit_bad_request, "line {line.number}: {line.problem.message}")
       NoDatabase(_) => report(exit_bad_request, "there's no database there; `knit init` makes one")

@@ -5,7 +5,8 @@
 import io
 import ./checksums { Checksums, Stamp }
 import ./page { Body, Damaged, page_bytes }
-import ./redo_log { Draft, RedoLog }
+import ./redo_log { Draft, MaybeSaved, RedoLog }
+import ./syncing { sync_folder }
 
 const pages_name = "pages"
 
@@ -106,7 +107,7 @@ pub fn create(path: Path, blank_pages: Size) -> Bool {
   io.make_folders(path)
   (folder, _lock) = lock_folder(path)
   if folder.exists(pages_name) {
-    folder.sync()  // Whoever made it may have been killed before this.
+    sync_folder(folder)  // Whoever made it may have been killed before this.
     _ = Pager.open_to_read(1, folder)
     return false
   }
@@ -191,15 +192,12 @@ pub fn read<T: Owned, E>(database: Database, work: fn(edit Pager) -> T fails E) 
 }
 
 // Runs `work`, and saves all that it changed, or nothing if it fails. If this returns, the changes
-// are durable.
+// are durable. If it fails with `MaybeSaved`, they may have been saved, and otherwise they weren't.
 pub fn change<T: Owned, E>(database: Database, work: fn(edit Pager) -> T fails E) -> T {
   claim if succeeds { Pager.commit returned _ }
 
-  // Renaming the log is the commit, so no plain failure is reported once that's been tried.
-  claim if fails io.Error(_) { io.Folder.rename never called }
-
-  // The runtime complains of a file that's just dropped after a failed sync.
-  claim after io.File.sync(_) failed _ { io.File.close called }
+  // Renaming the log is the commit, so a failure warns just if that's been tried.
+  claim if fails { (fails MaybeSaved(_)) == io.Folder.rename called }
 
   (folder, _lock) = lock_folder(database.folder)
   if not folder.exists(pages_name) { fail NoDatabase {} }
@@ -232,7 +230,7 @@ fn recover(folder: io.Folder, file: io.File) {
   claim before RedoLog.replay(_, _, _) { io.Folder.sync(folder, "") returned _ }
 
   log = redo_log.open_committed(folder, file) else return
-  folder.sync()  // The writer may have been killed between its rename and its sync.
+  sync_folder(folder)  // The writer may have been killed between its rename and its sync.
   log.replay(folder, file)
 }
 

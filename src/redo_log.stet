@@ -8,6 +8,7 @@
 import io
 import ./checksums { Stamp, unrecorded }
 import ./page { Damaged, page_bytes }
+import ./syncing { sync_file, sync_folder }
 
 const draft_name = "redo.draft"
 const committed_name = "redo"
@@ -33,6 +34,9 @@ pub type RedoLog {
 pub type Draft { log: RedoLog, base: Stamp }
   // No two pages share a slot, and none has the header's.
   claim every at, entry in @log.slots.entry_list() { entry.value == at + 1 }
+
+// A commit failed too late to be sure that it didn't happen.
+pub data MaybeSaved { cause: io.Error }
 
 pub fn start_draft(folder: io.Folder, pages: io.File) -> Draft {
   claim before io.Folder.create_new(place, name) { place == folder and name == draft_name }
@@ -97,9 +101,16 @@ pub fn Draft.commit(take self, folder: io.Folder) -> RedoLog {
   header[kept_pages_word] = @log.kept_pages
   header[base_word] = @base
   @log.file.write_at(0, page.encode(header_number, header))
-  @log.file.sync()
-  folder.rename(draft_name, committed_name, durable: false)
-  folder.sync()
+  sync_file(@log.file)
+
+  // Even a rename that reports an error may have been done.
+  {
+    folder.rename(draft_name, committed_name, durable: false)
+    sync_folder(folder)
+  } catch cause {
+    fail MaybeSaved { cause }
+  }
+
   take @log
 }
 
@@ -178,7 +189,7 @@ pub fn RedoLog.replay(self, folder: io.Folder, pages: io.File) {
     start += count
   }
 
-  pages.sync()
+  sync_file(pages)
 
   // If a power cut brings the log back, it's replayed again, which changes nothing.
   folder.remove(committed_name, durable: false)

@@ -35,3 +35,14 @@ merge_fails_at 2 1 2 "\"db/pages\": $error"
 start
 merge_fails_at 3 0 2 \
   "the edit is saved, but stays in the redo log until the next one: \"db/pages\": $error"
+
+# `init` syncs too, whether or not there's a database already.
+for arguments in "1 new" "2 new" "3 new" "1 db" "2 db"; do
+  rm -rf new
+  set -- $arguments
+  code=0
+  strace -f -o trace -e inject=fsync,fdatasync:error=EIO:when="$1" "$PROGRAM" init "$2" \
+    > out 2> err || code=$?
+  test "$code $(wc -l < err)" = "1 1"
+  grep -q "^knit: .*: $error$" err
+done
