@@ -227,6 +227,7 @@ pub fn change<T: Owned, E>(database: Database, work: fn(edit Pager) -> T fails E
 
 // Finishes a transaction that was committed.
 fn recover(folder: io.Folder, file: io.File) {
+  claim before RedoLog.replay(_, _, _) { redo_log.open_committed returned some(_) }
   claim before RedoLog.replay(_, _, _) { io.Folder.sync(folder, "") returned _ }
 
   log = redo_log.open_committed(folder, file) else return
