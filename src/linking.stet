@@ -282,7 +282,6 @@ pub fn edit_merge(edit pager: Pager, edit mirror: Mirror, topics: Merge) -> Merg
   spec agreed = mirror.agrees
   var merged = Merged {}, losses = Backlog { topic: from }, gains = Backlog { topic: into }
   for done, member in members {
-    invariant losses.topic == from and gains.topic == into
     invariant if mirror.agrees { agreed and is_behind_by(mirror, losses, gains) }
     invariant if mirror.agrees {
       every who: Member, topic: Topic {
