@@ -54,5 +54,5 @@
 - A database from before those records (format 1) still works. Its first edit makes it format 2, which older builds refuse, and each page is recorded from its next write on. Until then, a query can answer from an out-of-date copy of that page.
 - The first join, or the first change of threshold, makes a database format 3, which older builds refuse as damaged. It stays so even if everyone leaves and the threshold goes back to 1. Until then, they can still use it.
 - `init` fails where DB/pages exists but can't be opened as a database, and leaves it alone.
-- Damage is reported, and not repaired. A backup is a copy of the whole folder, made while no edit is running.
+- Damage is reported, and not repaired. A backup is a copy of the whole folder, made while no edit is running, and never of hard links.
 - A copy into a folder that's been used can leave the old DB/redo beside the new DB/pages. Every command then reports damage, and changes neither file, until that log is removed. This can't be seen if an older build wrote the log, or if the page file's header is unreadable.

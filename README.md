@@ -83,6 +83,18 @@ the one before has succeeded. A merge on its own is never refused for this.
 A database from before memberships works as it is, and all its links are hand links. Once it has had a
 member or another threshold, older builds refuse it.
 
+### Backing up
+
+Copy the whole folder to a new name while no edit is running, and check the copy. Where there's a
+`flock` command, it can make edits wait until the copy is done:
+
+    $ flock --shared db cp -R db/. backup
+    $ ./knit verify backup
+
+**Don't make a backup of hard links,** as `cp -al` does. knit edits its page file in place, so such a
+backup changes with the database, and still passes `verify`. To restore, move the old folder away and
+copy the backup to its name. Never copy into a folder that's been used, since it may have a redo log.
+
 ## How it works
 
 The modules in src/, from the bottom up:
