@@ -27,6 +27,7 @@
 - A topic without links has the core number 0, even if it has members, and `verify` doesn't count it.
 - A join or a leave should take milliseconds for a member of ten topics, even if each has 100,000 members.
 - Merging a topic of 100,000 members should take a few seconds at most, if each is in about ten topics and few links change.
+- So should a merge or a threshold that links one topic to 100,000 separate pairs, whatever order the ids and hand links come in. Both choose the order of their own links, and README.md gives the graphs that are still slow.
 - A merge leaves hand links where they are, and FROM can be joined again. Merging a topic with no members succeeds and changes nothing, and a topic can't be merged into itself.
 - `merge` lists the links that went, then those that came, and then the topics whose number ends up different. A number that falls and comes back isn't listed.
 - A link has no direction or weight. Two topics are linked once or not at all, and a topic can't be linked to itself.

@@ -63,6 +63,10 @@ Build it with `stet build -o knit`. A database is a folder, and topics and membe
 a file can't be read or written, 2 for a bad request, 3 for a damaged database, and 4 if the command
 was carried out but its output was lost. A closed pipe gives 141.
 
+An edit or a batch that exits with 1 has saved nothing, unless its message ends with **`the edit may
+have been saved`**. Then it was saved whole or not at all. Run it again at once, or look before you do,
+since a merge that's run again later also moves whoever has joined FROM since.
+
 Every line of a batch has to end with a newline, even the last. Otherwise the batch may have been cut
 short, so `apply` exits with 2 and saves none of it. **A cut that falls just after a newline can't be
 seen,** and the lines before it are applied. To be safe from that, write the batch to a file, and
@@ -99,7 +103,7 @@ copy the backup to its name. Never copy into a folder that's been used, since it
 
 The modules in src/, from the bottom up:
 
-- **page, checksums, redo_log, pager:** checksummed pages in DB/pages, behind a cache. The header
+- **page, checksums, syncing, redo_log, pager:** checksummed pages in DB/pages, behind a cache. The header
   leads to a record of each page's checksum, which shows up a page that's out of date. A transaction
   writes its pages to a draft, commits by renaming that to DB/redo, and then replays it into
   DB/pages. After a crash, readers read through the log, and the next writer replays it. A log is
@@ -135,9 +139,21 @@ members. With ten topics of 100,000 members each, one took 2 ms. A million membe
 topics loaded in 6 s at a threshold of 2, and took 125 MB. Lowering that to 1 made 1.6 million links
 in 16 s. A new threshold reads every pair's count.
 
-Merging a topic of 100,000 members, who were each in ten topics, took 1 s among 1,000 topics, 3 s
-among 20,000 and 4 s among 200,000. It takes longer as the pairs' counts are spread over more pages:
-7 to 9 s in a file of 1.3 GB, with five million memberships.
+Merging a topic of 100,000 members, who were each in ten topics, took 0.3 s among 1,000 topics and
+0.7 s among 200,000. Moving 400 links that a ladder of 100,000 topics depends on took 0.2 s and 40 MB.
+A merge or a threshold that links one topic to 100,000 separate pairs takes about a second, in any
+order of ids and hand links.
+
+**Some merges and thresholds are still slow,** and all other commands wait for them. These are known:
+- Either one, if it makes very many links in an evenly random graph, where searches grow long as in a
+  load. A merge that moved 150,000 of 750,000 such links took a minute.
+- A threshold that links each neighbor of a popular topic to a separate pair, if the pairs were linked
+  from the highest down. The popular topic gains no link itself, but is searched for each: 25,000 took
+  75 s, and the time grows as the square.
+- A threshold that joins hand-linked pairs into one chain, whose ids grow outward from its middle, if
+  the pairs were linked from the highest down. Each link searches the whole chain: 5,000 took 20 s,
+  and that also grows as the square.
+- A threshold that makes or breaks all the links of a member of very many topics, as below.
 
 A member of very many topics is costly. The counts grow as the square of their topics, whatever the
 threshold: 5 MB with the links for 300 topics, and 290 MB without them for 3,000. Making or breaking
@@ -146,8 +162,8 @@ threshold before you load the members.
 
 The cache doesn't limit what one search, a batch's input, a command's output, a new threshold's list
 of links or `verify` holds in memory, nor the record of checksums, which is at most 4 KB for each MB
-of file. A merge also holds FROM's members and the links that it changes, and a batch holds the
-members of every topic that its merges name.
+of file. A merge also holds FROM's members, their other topics, and each link that it changes with
+the topics that were searched for it. A batch holds the members of every topic that its merges name.
 
 ## What's proved, and what isn't
 
@@ -170,7 +186,8 @@ members of every topic that its merges name.
 **Proved of each merge** (`edit_merge` in src/linking.stet):
 - Afterward, FROM has no members, INTO has everyone that either had, and no other membership has
   changed. Nor has any hand link, or the threshold.
-- The links, the pairs' counts and the numbers are right, as after a join.
+- The links, the pairs' counts and the numbers are right, and each link has its own search, as with
+  a join.
 
 Those proofs start from a database whose numbers, links and bookkeeping are correct. A new one is
 like that, and so is one from before memberships that passes `verify`. Each edit keeps it so, and no
@@ -178,8 +195,8 @@ other code writes to the trees. For all of those edits, these things are only te
 - That the trees give back what was written to them (src/graph.stet and src/roster.stet).
 - That a command or a batch's line makes the edit that was asked for, such as a merge of FROM into
   INTO and not the other way round.
-- That an edit finishes. One that fails or is killed is saved whole or not at all, so **it may have
-  been saved** even if it exits with 1.
+- That an edit finishes, and how long it takes. One that fails or is killed is saved whole or not at
+  all.
 - What's printed, including the links that an edit lists and a merge's two counts.
 
 **Proved of the files:**
@@ -192,6 +209,9 @@ other code writes to the trees. For all of those edits, these things are only te
   the log's pages where it belongs, and syncs the page file before it removes the log. That these
   steps are enough to survive a crash is only tested. So are reading a log that a crash left,
   checking that it's the page file's own, and the length that a replay first cuts the file to.
+- If opening the database or committing fails, the failure is marked as "may have been saved" just
+  when the log's rename was tried (`change` in src/pager.stet). The message and exit code that it
+  gets are only tested, and so is that any other edit that exits with 1 has saved nothing.
 
 **Proved of a batch** (`read_batch` in src/edits.stet), if its file doesn't change as it's read:
 - Input that stops in the middle of a line is refused, and nothing is applied until all of the input
@@ -222,6 +242,10 @@ other code writes to the trees. For all of those edits, these things are only te
 - That an edit is all or nothing, and is kept once it's reported. That includes a join, a leave, a
   merge and a new threshold. A simulated machine is killed, loses power or has its disk fail at
   each file operation, and again during recovery.
+- That an edit which exits with 1 and no warning has saved nothing. Each file call of each kind of
+  edit fails in turn. Where there's strace, a script also fails each sync of the built program.
+- That a merge doesn't search the same core over and over, and that merges and thresholds link a hub
+  quickly, with ids and hand links in increasing, decreasing and random order.
 - That a cut batch and then the whole one leave what the whole one would alone, unless the whole one
   is refused. Then any lines that were applied before the cut stay. The tests cut generated batches at
   every byte, and those with merges after every line.
