@@ -365,6 +365,13 @@ fn Backlog.set_member(
     } by {
       if a < b {
         mirror.memberships.shared_after_set(was.memberships, member, @topic, a, b)
+
+        // One case at a time keeps this quick.
+        prove @gap(mirror, a, b) == (old self).gap(was, a, b) by {
+          cases is_in
+          cases a == @topic
+          cases b == @topic
+        }
       }
     }
   }
@@ -431,7 +438,9 @@ fn relink(
     invariant if mirror.agrees { keeps_hand_links(was, mirror) }
     invariant if mirror.agrees { is_behind_by(mirror, losses, gains) }
 
-    if may_unlink_early(changes.size, searched)
+    // A count that's too low for a link can always go now, which frees its room for the new one.
+    is_too_low = losses.steps.get(other) is some(step) and -step < threshold
+    if (is_too_low or may_unlink_early(changes.size, searched))
         and losses.settle(edit pager, edit mirror, other, threshold) is some(change) {
       searched += change.revision.expanded.size
       changes.push(change)
@@ -452,6 +461,14 @@ fn relink(
 
     if losses.settle(edit pager, edit mirror, other, threshold) is some(change) {
       changes.push(change)
+    }
+  }
+
+  // Nothing is left in either backlog, so the counts are right.
+  prove every other: Topic { not gains.steps.has(other) and not losses.steps.has(other) }
+  prove if mirror.agrees {
+    every a: Topic, b: Topic {
+      if a < b { mirror.pairs.count(a, b) == mirror.memberships.shared(a, b) }
     }
   }
 

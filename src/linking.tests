@@ -248,3 +248,19 @@ fn merge_beside(links: [Link], few: Size, others: [Topic]) -> List<Change> {
 }
 
 fn searches_of(changes: [Change]) -> Int { changes.sum(change => change.revision.expanded.size) }
+
+test "a merge that changes no link reuses the pages of the counts that it moves" {
+  with_graph((edit pager) => {
+    _ = set_threshold(edit pager, 2)
+    for member in 0..200 {
+      for topic in [1] + List.filled_by(9, at => 10 + 9 * member + at) {
+        _ = set_membership(edit pager, Membership { member, topic }, true)
+      }
+    }
+
+    // The 1,800 counts fill about 28 pages.
+    before = pager.page_count
+    expect merge(edit pager, Merge { from: 1, into: 2 }).changes.is_empty()
+    expect pager.page_count - before < 10
+  })
+}
