@@ -103,10 +103,10 @@ copy the backup to its name. Never copy into a folder that's been used, since it
 
 The modules in src/, from the bottom up:
 
-- **page, checksums, syncing, redo_log, pager:** checksummed pages in DB/pages, behind a cache. The header
-  leads to a record of each page's checksum, which shows up a page that's out of date. A transaction
-  writes its pages to a draft, commits by renaming that to DB/redo, and then replays it into
-  DB/pages. After a crash, readers read through the log, and the next writer replays it. A log is
+- **page, checksums, syncing, redo_log, pager:** checksummed pages in DB/pages, behind a cache. The
+  header leads to a record of each page's checksum, which shows up a page that's out of date. A
+  transaction writes its pages to a draft, commits by renaming that to DB/redo, and then replays it
+  into DB/pages. After a crash, readers read through the log, and the next writer replays it. A log is
   refused beside any page file but its own.
 - **btree, graph, order:** three B+trees hold the neighbor lists, the numbers, and an order in which
   the topics could be peeled off. The order lets most searches stop after a few topics.
