@@ -35,7 +35,7 @@ pub fn add_link(edit pager: Pager, edit mirror: Mirror, link: Link) -> Revision?
     are_right(mirror.links, mirror.standings) and is_sound(mirror)
   }
 
-  // Rules 2 and 3.
+  // Rule 2: the search stayed in one level, and moved no number by more than one.
   claim if succeeds and mirror.agrees {
     is_edited(old mirror, mirror, link, result, is_added: true)
   }
@@ -77,7 +77,7 @@ pub fn remove_link(edit pager: Pager, edit mirror: Mirror, link: Link) -> Revisi
     are_right(mirror.links, mirror.standings) and is_sound(mirror)
   }
 
-  // Rules 2 and 3.
+  // Rule 2: the search stayed in one level, and moved no number by more than one.
   claim if succeeds and mirror.agrees {
     is_edited(old mirror, mirror, link, result, is_added: false)
   }

@@ -25,7 +25,7 @@ pub data Merged {
   changes: List<Change> = [],  // in the order that they were made
 }
 
-// Rules 1 and 12 in NOTES.md. A sound graph with no members is in step, and each edit keeps it so.
+// Rules 1 and 3 in NOTES.md. A sound graph with no members is in step, and each edit keeps it so.
 pub spec fn is_in_step(mirror: Mirror) -> Bool {
   is_sound(mirror) and every a: Topic, b: Topic {
     if a < b {
@@ -251,7 +251,7 @@ pub fn edit_merge(edit pager: Pager, edit mirror: Mirror, topics: Merge) -> Merg
   claim never uses Mirror.new
   claim if succeeds and mirror.agrees { is_in_step(mirror) }
 
-  // Rule 17, and it changes no other reason for a link.
+  // Rule 5 in NOTES.md, and it changes no other reason for a link.
   claim if succeeds and mirror.agrees {
     every member: Member, topic: Topic {
       mirror.memberships.has(member, topic)
