@@ -374,6 +374,27 @@ test "a batch that would end differently if it were sent again is refused" with 
   })
 }
 
+test "a triangle that a member closes outlasts a remove and a refused merge" with scenarios {
+  scenarios.run(main, autostart: false, () => {
+    prints("init db", "created\n")
+    applies(
+      "\u{feff}# A path, which member 7 closes into a triangle\n"
+        + "add 1 2\nadd 2 3\nadd 3 4\njoin 7 1\njoin 7 3\njoin 8 4\n",
+      "4 added, 0 removed, 0 unchanged\n7 promoted, 0 demoted, 7 searched\n"
+        + "3 joined, 0 left, 0 unchanged\n",
+    )
+    prints("remove db 3 1", "3 and 1 stay linked by their members\n")
+    prints("remove db 4 3 --explain", "unlinked 4 and 3\nsearched at 1: 4\n4: 1 -> 0\n")
+    refuses_batch(
+      "# A second run would move member 9\nmerge 1 2\njoin 9 1\n",
+      "line 2: {not_repeatable}",
+    )
+    prints("topics db 7", "1\n3\n")
+    prints("core db 4 3 9", "4 0\n3 2\n9 0\n")
+    prints("verify db", "ok: 3 topics, 3 links, highest number 2, 8 pages\n")
+  })
+}
+
 test "lines like those are taken where a second run would change nothing" with scenarios {
   with_duplicate(() => {
     (batch, members) = each(
