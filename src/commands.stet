@@ -3,7 +3,8 @@
 import ./edits { Edit, Line }
 import ./engine { Link }
 import ./graph { Revision, Topic }
-import ./linking { Change, Merge, Merged }
+import ./link_rule { Change }
+import ./linking { Merge, Merged }
 import ./order
 import ./pager { Database, Pager }
 import ./rerun
@@ -210,7 +211,7 @@ fn one_per_line<T: Shown>(ids: [T]) -> Text {
 
 pub fn why(database: Database, link: Link) -> Text {
   (is_linked, reasons) = pager.read(database, (edit pages) => {
-    (graph.has_link(edit pages, link.a, link.b), linking.reasons(edit pages, link))
+    (graph.has_link(edit pages, link.a, link.b), link_rule.reasons(edit pages, link))
   })
 
   state = if is_linked { "linked" } else { "not linked" }

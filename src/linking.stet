@@ -1,7 +1,11 @@
-// Keeps two topics linked exactly when they have a hand link, or share at least the threshold's
-// number of members. Each link that comes or goes is one edit of the engine, with its own search.
+// The edits of a hand link, a membership or the threshold, and merges. Each keeps the rule in
+// link_rule.stet.
 import ./engine { Link, is_sound }
 import ./graph { Revision, Topic }
+import ./link_rule {
+  Change, follows_counts, has_hand_link, is_in_step, joins, keeps_hand_links, new_mirror, recount,
+  set_link, write_membership,
+}
 import ./mirror { Mirror }
 import ./page { Damaged }
 import ./pager { Pager }
@@ -10,9 +14,6 @@ import ./rounds
 
 // What became of a link when its hand link was set or taken away.
 pub type Outcome = changed(Revision) | unchanged | kept_by_members
-
-// A link that came or went, with its lower topic first.
-pub data Change { link: Link, is_added: Bool, revision: Revision }
 
 // How many links a new threshold made and broke.
 pub data Relinked { linked: Int, unlinked: Int }
@@ -23,46 +24,6 @@ pub data Merged {
   moved: Int = 0,
   already_there: Int = 0,
   changes: List<Change> = [],  // in the order that they were made
-}
-
-// Rules 1 and 3 in NOTES.md. A sound graph with no members is in step, and each edit keeps it so.
-pub spec fn is_in_step(mirror: Mirror) -> Bool {
-  is_sound(mirror) and every a: Topic, b: Topic {
-    if a < b {
-      mirror.links.has(a, b)
-          == (has_hand_link(mirror, a, b) or mirror.memberships.shared(a, b) >= mirror.threshold)
-        and mirror.pairs.count(a, b) == mirror.memberships.shared(a, b)
-    }
-  }
-}
-
-// A pair's row says whether it has a hand link. For a pair with no row, any link is one.
-pub spec fn has_hand_link(mirror: Mirror, a: Topic, b: Topic) -> Bool {
-  mirror.pairs.get(a, b)?.is_by_hand else mirror.links.has(a, b)
-}
-
-pub spec fn keeps_hand_links(was: Mirror, now: Mirror) -> Bool {
-  every a: Topic, b: Topic {
-    if a < b { has_hand_link(now, a, b) == has_hand_link(was, a, b) }
-  }
-}
-
-// A database from before memberships is in step, and all its links are hand links.
-pub proof fn no_members_is_in_step(mirror: Mirror) {
-  require is_sound(mirror), mirror.memberships.rows.is_empty(), mirror.pairs.rows.is_empty()
-  claim is_in_step(mirror)
-  claim every a: Topic, b: Topic { has_hand_link(mirror, a, b) == mirror.links.has(a, b) }
-}
-
-fn new_mirror() -> Mirror {
-  claim is_in_step(result)
-
-  mirror = Mirror.new()
-
-  // It has no rows, so it's an empty graph with no members.
-  proof engine.empty_is_sound(mirror)
-  proof no_members_is_in_step(mirror)
-  mirror
 }
 
 pub fn set_hand_link(edit pager: Pager, link: Link, is_by_hand: Bool) -> Outcome {
@@ -101,10 +62,6 @@ pub fn edit_hand_link(
   }
 
   :changed(set_link(edit pager, edit mirror, link, is_by_hand) else return :unchanged)
-}
-
-pub spec fn joins(link: Link, a: Topic, b: Topic) -> Bool {
-  (link.a, link.b) == (a, b) or (link.a, link.b) == (b, a)
 }
 
 // Joins or leaves a topic. Returns the links that came or went, in increasing order, or none if the
@@ -179,64 +136,6 @@ pub fn edit_membership(
   }
 
   changes
-}
-
-// Sets a membership, but not the counts. Returns the topics that the member was in, or none if it
-// was that way already.
-fn write_membership(
-  edit pager: Pager,
-  edit mirror: Mirror,
-  membership: Membership,
-  is_in: Bool,
-) -> List<Topic>? {
-  topics = mirror.topics(edit pager, membership.member)
-  if topics.has(membership.topic) == is_in { return none }
-  if is_in {
-    mirror.put_membership(edit pager, membership)
-  } else {
-    mirror.delete_membership(edit pager, membership)
-  }
-
-  topics
-}
-
-// The links match the stored counts, which an edit may not have finished updating.
-spec fn follows_counts(mirror: Mirror) -> Bool {
-  is_sound(mirror) and every a: Topic, b: Topic {
-    if a < b {
-      mirror.links.has(a, b)
-        == (has_hand_link(mirror, a, b) or mirror.pairs.count(a, b) >= mirror.threshold)
-    }
-  }
-}
-
-// Adds `step` to the members that two topics share. Returns none if no link came or went.
-fn recount(
-  edit pager: Pager,
-  edit mirror: Mirror,
-  link: Link,
-  step: Int,
-  threshold: Threshold,
-) -> Revision? {
-  proved require if mirror.agrees { follows_counts(mirror) and threshold == mirror.threshold }
-  claim if mirror.agrees { old mirror.agrees }
-  claim if succeeds and mirror.agrees {
-    follows_counts(mirror) and keeps_hand_links(old mirror, mirror) and every a: Topic, b: Topic {
-      mirror.pairs.count(a, b)
-        == (old mirror.pairs).count(a, b) + if joins(link, a, b) { step } else { 0 }
-    }
-  }
-
-  was = read_reasons(edit pager, edit mirror, link)
-  now = Reasons { ..was, shared: was.shared + step }
-  if now.shared == 0 {
-    mirror.delete_pair(edit pager, link.a, link.b)
-  } else {
-    mirror.put_pair(edit pager, link.a, link.b, now)
-  }
-
-  if now.are_enough(threshold) == was.are_enough(threshold) { return none }
-  set_link(edit pager, edit mirror, link, now.are_enough(threshold))
 }
 
 // Moves every member of one topic to the other, and then makes and breaks links to match.
@@ -521,35 +420,5 @@ pub fn edit_threshold(edit pager: Pager, edit mirror: Mirror, threshold: Thresho
     Relinked { linked: count, unlinked: 0 }
   } else {
     Relinked { linked: 0, unlinked: count }
-  }
-}
-
-pub fn reasons(edit pager: Pager, link: Link) -> Reasons {
-  var mirror = Mirror.new()
-  read_reasons(edit pager, edit mirror, link)
-}
-
-fn read_reasons(edit pager: Pager, edit mirror: Mirror, link: Link) -> Reasons {
-  claim if mirror.agrees { old mirror.agrees }
-  claim if succeeds and mirror.agrees {
-    result.shared == mirror.pairs.count(link.a, link.b)
-      and result.is_by_hand == has_hand_link(mirror, link.a, link.b)
-  }
-
-  mirror.pair(edit pager, link.a, link.b)
-    else Reasons { shared: 0, is_by_hand: mirror.has_link(edit pager, link.a, link.b) }
-}
-
-fn set_link(edit pager: Pager, edit mirror: Mirror, link: Link, is_linked: Bool) -> Revision? {
-  proved require if mirror.agrees { is_sound(mirror) }
-  claim if mirror.agrees { old mirror.agrees }
-  claim if succeeds and mirror.agrees {
-    is_sound(mirror) and mirror.links.are_set(old mirror.links, link.a, link.b, is_linked)
-  }
-
-  if is_linked {
-    engine.add_link(edit pager, edit mirror, link)
-  } else {
-    engine.remove_link(edit pager, edit mirror, link)
   }
 }

@@ -16,7 +16,7 @@ fn expect_stored(edit pager: Pager, site: Site) {
     expect graph.neighbors(edit pager, a).map(other => Int(other)) == model.neighbors[a].sorted()
     expect roster.members(edit pager, a).map(id => Int(id)) == site.members[a].keys().sorted()
     for b in 0..a {
-      expect reasons(edit pager, Link { a, b })
+      expect link_rule.reasons(edit pager, Link { a, b })
         == Reasons { shared: site.shared(a, b), is_by_hand: site.by_hand.has(a, b) }
     }
   }
