@@ -4,7 +4,8 @@ import ./edits { Edit, Line }
 import ./engine { Link }
 import ./graph { Revision, Topic }
 import ./link_rule { Change }
-import ./linking { Merge, Merged }
+import ./linking
+import ./merging { Merge, Merged }
 import ./order
 import ./pager { Database, Pager }
 import ./rerun
@@ -61,7 +62,7 @@ pub fn leave(database: Database, membership: Membership) -> Text {
 }
 
 pub fn merge(database: Database, pair: Merge) -> Text {
-  merged = pager.change(database, (edit pages) => linking.merge(edit pages, pair))
+  merged = pager.change(database, (edit pages) => merging.merge(edit pages, pair))
   counts = "{merged.moved} moved, {merged.already_there} there already"
   "merged {pair.from} into {pair.into}: {counts}\n" + describe_changes(merged.changes)
 }
@@ -150,7 +151,7 @@ fn apply_one(edit pages: Pager, step: Edit, edit totals: Totals) {
       if is_added { totals.joined += 1 } else { totals.left += 1 }
       for change in changes { totals.count_link(change.revision, change.is_added) }
     }
-    :merge(pair) => totals.count_merge(linking.merge(edit pages, pair))
+    :merge(pair) => totals.count_merge(merging.merge(edit pages, pair))
   }
 }
 

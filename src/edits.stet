@@ -3,7 +3,7 @@ import io
 import system
 import ./engine { Link }
 import ./graph { Topic }
-import ./linking { Merge }
+import ./merging { Merge }
 import ./roster { Member, Membership }
 
 pub type Edit = add(Link) | remove(Link) | join(Membership) | leave(Membership) | merge(Merge)

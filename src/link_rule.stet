@@ -1,6 +1,6 @@
 // The rule for links: two topics are linked exactly when they have a hand link, or share at least
-// the threshold's number of members. Below it are the steps from which linking.stet builds its
-// edits. Each link that comes or goes is one edit of the engine, with its own search.
+// the threshold's number of members. Below it are the steps that the edits in linking.stet and
+// merging.stet share. Each link that comes or goes is one edit of the engine, with its own search.
 import ./engine { Link, is_sound }
 import ./graph { Revision, Topic }
 import ./mirror { Mirror }

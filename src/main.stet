@@ -8,6 +8,7 @@ import ./edits { BadLine, Problem, link, merge }
 import ./engine
 import ./graph { Topic }
 import ./linking
+import ./merging
 import ./mirror
 import ./page { Damaged }
 import ./pager { CachePages, Database, NoDatabase }
@@ -93,15 +94,15 @@ claim never uses btree.Tree.remove except [
 claim never uses btree.Tree.put except [
   linking.edit_hand_link,
   linking.edit_membership,
-  linking.edit_merge,
   linking.edit_threshold,
+  merging.edit_merge,
 ]
 
 claim never uses btree.Tree.remove except [
   linking.edit_hand_link,
   linking.edit_membership,
-  linking.edit_merge,
   linking.edit_threshold,
+  merging.edit_merge,
 ]
 
 // Keeps a graph of linked topics in the folder DB, with each topic's core number.

@@ -1,7 +1,8 @@
 import system { FakeDisk }
 import ./edits { Edit }
 import ./fixtures { with_graph }
-import ./linking { Merge }
+import ./linking
+import ./merging { Merge }
 import ./model { Site }
 
 with Fs, Disk, FileInfo, FileControl = FakeDisk.new()
