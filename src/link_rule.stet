@@ -42,7 +42,8 @@ pub spec fn follows_counts(mirror: Mirror) -> Bool {
   }
 }
 
-pub spec fn joins(link: Link, a: Topic, b: Topic) -> Bool {
+// Whether these are the link's two ends, in either order.
+pub spec fn connects(link: Link, a: Topic, b: Topic) -> Bool {
   (link.a, link.b) == (a, b) or (link.a, link.b) == (b, a)
 }
 
@@ -84,7 +85,7 @@ pub fn write_membership(
 }
 
 // Adds `step` to the members that two topics share. Returns none if no link came or went.
-pub fn recount(
+pub fn adjust_shared_count(
   edit pager: Pager,
   edit mirror: Mirror,
   link: Link,
@@ -96,7 +97,7 @@ pub fn recount(
   claim if succeeds and mirror.agrees {
     follows_counts(mirror) and keeps_hand_links(old mirror, mirror) and every a: Topic, b: Topic {
       mirror.pairs.count(a, b)
-        == (old mirror.pairs).count(a, b) + if joins(link, a, b) { step } else { 0 }
+        == (old mirror.pairs).count(a, b) + if connects(link, a, b) { step } else { 0 }
     }
   }
 

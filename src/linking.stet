@@ -2,8 +2,8 @@
 import ./engine { Link, is_sound }
 import ./graph { Revision, Topic }
 import ./link_rule {
-  Change, follows_counts, has_hand_link, is_in_step, joins, keeps_hand_links, new_mirror, recount,
-  set_link, write_membership,
+  Change, adjust_shared_count, connects, follows_counts, has_hand_link, is_in_step,
+  keeps_hand_links, new_mirror, set_link, write_membership,
 }
 import ./mirror { Mirror }
 import ./pager { Pager }
@@ -14,7 +14,7 @@ import ./rounds
 pub type Outcome = changed(Revision) | unchanged | kept_by_members
 
 // How many links a new threshold made and broke.
-pub data Relinked { linked: Int, unlinked: Int }
+pub data ThresholdChanges { linked: Int, unlinked: Int }
 
 pub fn set_hand_link(edit pager: Pager, link: Link, is_by_hand: Bool) -> Outcome {
   var mirror = new_mirror()
@@ -38,7 +38,7 @@ pub fn edit_hand_link(
     every a: Topic, b: Topic {
       if a < b {
         has_hand_link(mirror, a, b)
-          == if joins(link, a, b) { is_by_hand } else { has_hand_link(old mirror, a, b) }
+          == if connects(link, a, b) { is_by_hand } else { has_hand_link(old mirror, a, b) }
       }
     }
   }
@@ -110,7 +110,7 @@ pub fn edit_membership(
 
     if other == topic { continue }
     link = Link { a: min(other, topic), b: max(other, topic) }
-    if recount(edit pager, edit mirror, link, step, threshold) is some(revision) {
+    if adjust_shared_count(edit pager, edit mirror, link, step, threshold) is some(revision) {
       changes.push(Change { link, is_added: is_in, revision })
     }
   }
@@ -128,12 +128,16 @@ pub fn edit_membership(
   changes
 }
 
-pub fn set_threshold(edit pager: Pager, threshold: Threshold) -> Relinked {
+pub fn set_threshold(edit pager: Pager, threshold: Threshold) -> ThresholdChanges {
   var mirror = new_mirror()
   edit_threshold(edit pager, edit mirror, threshold)
 }
 
-pub fn edit_threshold(edit pager: Pager, edit mirror: Mirror, threshold: Threshold) -> Relinked {
+pub fn edit_threshold(
+  edit pager: Pager,
+  edit mirror: Mirror,
+  threshold: Threshold,
+) -> ThresholdChanges {
   proved require if mirror.agrees { is_in_step(mirror) }
   claim never uses Mirror.new
   claim if succeeds and mirror.agrees { is_in_step(mirror) }
@@ -145,7 +149,7 @@ pub fn edit_threshold(edit pager: Pager, edit mirror: Mirror, threshold: Thresho
   }
 
   was = mirror.read_threshold(edit pager)
-  if threshold == was { return Relinked { linked: 0, unlinked: 0 } }
+  if threshold == was { return ThresholdChanges { linked: 0, unlinked: 0 } }
   mirror.put_threshold(edit pager, threshold)
 
   is_lower = threshold < was
@@ -171,8 +175,8 @@ pub fn edit_threshold(edit pager: Pager, edit mirror: Mirror, threshold: Thresho
   }
 
   if is_lower {
-    Relinked { linked: count, unlinked: 0 }
+    ThresholdChanges { linked: count, unlinked: 0 }
   } else {
-    Relinked { linked: 0, unlinked: count }
+    ThresholdChanges { linked: 0, unlinked: count }
   }
 }

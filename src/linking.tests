@@ -66,7 +66,7 @@ pub fn check_threshold(edit pager: Pager, edit site: Site, threshold: Threshold)
   before = site.graph()
   site.threshold = threshold
   links = differences(before, site.graph())
-  expect set_threshold(edit pager, threshold) == Relinked {
+  expect set_threshold(edit pager, threshold) == ThresholdChanges {
     linked: links.count(((a, b)) => not before.has(a, b)),
     unlinked: links.count(((a, b)) => before.has(a, b)),
   }

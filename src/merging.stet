@@ -5,7 +5,8 @@
 import ./engine { Link }
 import ./graph { Topic }
 import ./link_rule {
-  Change, follows_counts, is_in_step, keeps_hand_links, new_mirror, recount, write_membership,
+  Change, adjust_shared_count, follows_counts, is_in_step, keeps_hand_links, new_mirror,
+  write_membership,
 }
 import ./mirror { Mirror }
 import ./page { Damaged }
@@ -87,7 +88,7 @@ pub fn edit_merge(edit pager: Pager, edit mirror: Mirror, topics: Merge) -> Merg
     }
   }
 
-  merged.changes = relink(edit pager, edit mirror, losses, gains)
+  merged.changes = settle_backlogs(edit pager, edit mirror, losses, gains)
   merged
 }
 
@@ -183,7 +184,7 @@ fn Backlog.settle(
 
   step = try @steps.swap_remove(other)
   link = Link { a: min(other, @topic), b: max(other, @topic) }
-  revision = try recount(edit pager, edit mirror, link, step, threshold)
+  revision = try adjust_shared_count(edit pager, edit mirror, link, step, threshold)
   Change { link, is_added: step > 0, revision }
 }
 
@@ -195,8 +196,8 @@ fn may_unlink_early(links_changed: Int, searched: Int) -> Bool {
   links_changed >= 1000 + searched / 4
 }
 
-// Settles a merge's counts.
-fn relink(
+// Writes all the counts that a merge has put off, and returns the links that came or went.
+fn settle_backlogs(
   edit pager: Pager,
   edit mirror: Mirror,
   take losses: Backlog,
