@@ -99,14 +99,19 @@ spec fn Backlog.step(self, a: Topic, b: Topic) -> Int {
   if a == @topic { @steps.get(b) else 0 } else if b == @topic { @steps.get(a) else 0 } else { 0 }
 }
 
-// How far a pair's count would still be from the truth, with the backlog added to it.
+// How far a pair's count would still be from the truth, with the backlog added to it. A backlog's
+// methods keep this the same, so neither of a merge's two has to know of the other.
 spec fn Backlog.gap(self, mirror: Mirror, a: Topic, b: Topic) -> Int {
   mirror.memberships.shared(a, b) - mirror.pairs.count(a, b) - @step(a, b)
 }
 
+// Adding both backlogs to the stored counts would make them all right.
 spec fn is_behind_by(mirror: Mirror, losses: Backlog, gains: Backlog) -> Bool {
   every a: Topic, b: Topic {
-    if a < b { losses.gap(mirror, a, b) == gains.step(a, b) }
+    if a < b {
+      mirror.pairs.count(a, b) + losses.step(a, b) + gains.step(a, b)
+        == mirror.memberships.shared(a, b)
+    }
   }
 }
 
@@ -188,12 +193,20 @@ fn Backlog.settle(
   Change { link, is_added: step > 0, revision }
 }
 
+// These two are rules of thumb, which change the order of a merge's links and never its result.
+// A thousand links usually take milliseconds, so a merge that small has nothing to gain by a risk.
+const small_merge_links = 1000
+
+// An ordinary link searches about one topic, so this leaves an ordinary merge room to spare, while
+// the search of one large core uses it up.
+const searches_per_link = 4
+
 // A large merge is usually quickest if each old link goes just before its new one comes, since the
 // graph then keeps its shape. But a core that needs one or the other would fall and rise for each.
 // So that's only done once enough links have changed to pay for the searches so far. Any other old
 // link waits until all the new ones are there, and from then on numbers only fall.
 fn may_unlink_early(links_changed: Int, searched: Int) -> Bool {
-  links_changed >= 1000 + searched / 4
+  links_changed >= small_merge_links + searched / searches_per_link
 }
 
 // Writes all the counts that a merge has put off, and returns the links that came or went.

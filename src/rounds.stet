@@ -13,9 +13,10 @@ const bits_per_round = 4
 // A topic that gains no more than this can't be searched often enough to matter.
 const few_links = 64
 
-// A link's round only depends on its topics, so an edit does the same work each time it's run.
+// The rounds count up to this one, which is the largest.
 const last_round = 0
 
+// A link's round only depends on its topics, so an edit does the same work each time it's run.
 fn round_of(a: Topic, b: Topic) -> Int {
   var rng = random.stream(a, b)
   last_round - Int(rng.next().leading_zeros()) / bits_per_round
