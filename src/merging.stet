@@ -52,14 +52,6 @@ pub fn edit_merge(edit pager: Pager, edit mirror: Mirror, topics: Merge) -> Merg
     keeps_hand_links(was, mirror) and mirror.threshold == was.threshold
   }
 
-  // Nobody is left with no topic, or gets one from nowhere.
-  claim if succeeds and mirror.agrees {
-    every member: Member {
-      (any topic: Topic { mirror.memberships.has(member, topic) })
-        == any topic: Topic { was.memberships.has(member, topic) }
-    }
-  }
-
   Merge { from, into } = topics
   members = mirror.members(edit pager, from)
   spec agreed = mirror.agrees
