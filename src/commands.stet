@@ -1,9 +1,10 @@
 // What each command does. They return their output, which is printed once the database is unlocked,
 // so that a slow reader of it holds nobody up.
+import ./changes { Change, Move, whole_moves }
 import ./edits { Edit, Line }
 import ./engine { Link }
-import ./graph { Revision, Topic }
-import ./link_rule { Change }
+import ./graph { Topic }
+import ./link_rule
 import ./linking
 import ./merging { Merge, Merged }
 import ./order
@@ -18,29 +19,16 @@ pub fn init(folder: Path) -> Text {
 
 pub fn add(database: Database, link: Link, explains: Bool) -> Text {
   outcome = pager.change(database, (edit pages) => linking.set_hand_link(edit pages, link, true))
-  :changed(revision) = outcome else return "{link.a} and {link.b} are linked already\n"
-  "linked {link.a} and {link.b}\n" + describe(revision, revision.level + 1, explains)
+  :changed(change) = outcome else return "{link.a} and {link.b} are linked already\n"
+  describe([change], explains)
 }
 
 pub fn remove(database: Database, link: Link, explains: Bool) -> Text {
   match pager.change(database, (edit pages) => linking.set_hand_link(edit pages, link, false)) {
     :unchanged => "{link.a} and {link.b} aren't linked\n"
     :kept_by_members => "{link.a} and {link.b} stay linked by their members\n"
-    :changed(revision) => {
-      "unlinked {link.a} and {link.b}\n" + describe(revision, revision.level - 1, explains)
-    }
+    :changed(change) => describe([change], explains)
   }
-}
-
-fn describe(revision: Revision, new_core: Int, explains: Bool) -> Text {
-  var output = ""
-  if explains {
-    topics = revision.expanded.sorted().map(topic => "{topic}").join(" ")
-    output.add("searched at {revision.level}: {if topics.is_empty() { "none" } else { topics }}\n")
-  }
-
-  for topic in revision.changed.sorted() { output.add("{topic}: {revision.level} -> {new_core}\n") }
-  output
 }
 
 pub fn join(database: Database, membership: Membership) -> Text {
@@ -49,7 +37,7 @@ pub fn join(database: Database, membership: Membership) -> Text {
     linking.set_membership(edit pages, membership, true)
   }) else return "member {member} is in {topic} already\n"
 
-  "member {member} joined {topic}\n" + describe_changes(changes)
+  "member {member} joined {topic}\n" + describe(changes)
 }
 
 pub fn leave(database: Database, membership: Membership) -> Text {
@@ -58,43 +46,40 @@ pub fn leave(database: Database, membership: Membership) -> Text {
     linking.set_membership(edit pages, membership, false)
   }) else return "member {member} isn't in {topic}\n"
 
-  "member {member} left {topic}\n" + describe_changes(changes)
+  "member {member} left {topic}\n" + describe(changes)
 }
 
 pub fn merge(database: Database, pair: Merge) -> Text {
   merged = pager.change(database, (edit pages) => merging.merge(edit pages, pair))
   counts = "{merged.moved} moved, {merged.already_there} there already"
-  "merged {pair.from} into {pair.into}: {counts}\n" + describe_changes(merged.changes)
+  "merged {pair.from} into {pair.into}: {counts}\n" + describe(merged.changes)
 }
 
-// Lists the links that went, those that came, and then each topic whose number ends up different.
-fn describe_changes(changes: [Change]) -> Text {
+// Lists the links that went, those that came, any searches that were asked for, and then each topic
+// whose number ends up different.
+fn describe(changes: [Change], explains: Bool = false) -> Text {
   var output = ""
   links = changes.map(change => (change.is_added, change.link.a, change.link.b))
   for (is_added, a, b) in links.sorted() {
     output.add("{if is_added { "linked" } else { "unlinked" }} {a} and {b}\n")
   }
 
-  moves = whole_moves(changes)
-  for topic in moves.keys().sorted() {
-    (first, last) = moves[topic]
+  if explains {
+    for change in changes { output.add(describe_search(change)) }
+  }
+
+  var moves = whole_moves(changes)
+  moves.sort_by_int(move => move.topic)
+  for Move { topic, first, last } in moves {
     if first != last { output.add("{topic}: {first} -> {last}\n") }
   }
 
   output
 }
 
-// Returns the first and last numbers of each topic that any of the changes moved.
-fn whole_moves(changes: [Change]) -> Map<Topic, (Int, Int)> {
-  var moves = Map<Topic, (Int, Int)>()
-  for Change { is_added, revision, .. } in changes {
-    step = if is_added { 1 } else { -1 }
-    for topic in revision.changed {
-      moves.get_or_insert(topic, (revision.level, revision.level)).1 += step
-    }
-  }
-
-  moves
+fn describe_search(change: Change) -> Text {
+  topics = change.revision.expanded.sorted().map(topic => "{topic}").join(" ")
+  "searched at {change.revision.level}: {if topics.is_empty() { "none" } else { topics }}\n"
 }
 
 pub fn threshold(database: Database) -> Text {
@@ -139,7 +124,7 @@ fn apply_one(edit pages: Pager, step: Edit, edit totals: Totals) {
   is_added = step is :add(_) | :join(_)
   match step {
     :add(link) | :remove(link) => match linking.set_hand_link(edit pages, link, is_added) {
-      :changed(revision) => totals.count_link(revision, is_added)
+      :changed(change) => totals.count_change(change)
       :unchanged | :kept_by_members => totals.unchanged += 1
     }
     :join(membership) | :leave(membership) => {
@@ -149,10 +134,16 @@ fn apply_one(edit pages: Pager, step: Edit, edit totals: Totals) {
       }
 
       if is_added { totals.joined += 1 } else { totals.left += 1 }
-      for change in changes { totals.count_link(change.revision, change.is_added) }
+      for change in changes { totals.count_change(change) }
     }
     :merge(pair) => totals.count_merge(merging.merge(edit pages, pair))
   }
+}
+
+// Counts a link, and each number that it moved.
+fn Totals.count_change(edit self, change: Change) {
+  @count_link(change)
+  @count_rise(change.step() * change.revision.changed.size)
 }
 
 // Counts what the `merge` command would list, so not a number that moves and comes back.
@@ -160,25 +151,18 @@ fn Totals.count_merge(edit self, merged: Merged) {
   @left += merged.moved + merged.already_there
   @joined += merged.moved
   @unchanged_members += merged.already_there
-  for change in merged.changes {
-    @searched += change.revision.expanded.size
-    if change.is_added { @added += 1 } else { @removed += 1 }
-  }
-
-  for _, (first, last) in whole_moves(merged.changes) {
-    if last > first { @promotions += last - first } else { @demotions += first - last }
-  }
+  for change in merged.changes { @count_link(change) }
+  for move in whole_moves(merged.changes) { @count_rise(move.last - move.first) }
 }
 
-fn Totals.count_link(edit self, revision: Revision, is_added: Bool) {
-  @searched += revision.expanded.size
-  if is_added {
-    @added += 1
-    @promotions += revision.changed.size
-  } else {
-    @removed += 1
-    @demotions += revision.changed.size
-  }
+fn Totals.count_link(edit self, change: Change) {
+  @searched += change.revision.expanded.size
+  if change.is_added { @added += 1 } else { @removed += 1 }
+}
+
+// A fall is a rise below zero.
+fn Totals.count_rise(edit self, rise: Int) {
+  if rise > 0 { @promotions += rise } else { @demotions -= rise }
 }
 
 pub fn core(database: Database, topics: [Topic]) -> Text {

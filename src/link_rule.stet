@@ -1,14 +1,12 @@
 // The rule for links: two topics are linked exactly when they have a hand link, or share at least
 // the threshold's number of members. Below it are the steps that the edits in linking.stet and
 // merging.stet share. Each link that comes or goes is one edit of the engine, with its own search.
+import ./changes { Change }
 import ./engine { Link, is_sound }
-import ./graph { Revision, Topic }
+import ./graph { Topic }
 import ./mirror { Mirror }
 import ./pager { Pager }
 import ./roster { Membership, Reasons, Threshold }
-
-// A link that came or went, with its lower topic first.
-pub data Change { link: Link, is_added: Bool, revision: Revision }
 
 // Rules 1 and 3 in NOTES.md. A sound graph with no members is in step, and each edit keeps it so.
 pub spec fn is_in_step(mirror: Mirror) -> Bool {
@@ -91,7 +89,7 @@ pub fn adjust_shared_count(
   link: Link,
   step: Int,
   threshold: Threshold,
-) -> Revision? {
+) -> Change? {
   proved require if mirror.agrees { follows_counts(mirror) and threshold == mirror.threshold }
   claim if mirror.agrees { old mirror.agrees }
   claim if succeeds and mirror.agrees {
@@ -113,18 +111,21 @@ pub fn adjust_shared_count(
   set_link(edit pager, edit mirror, link, now.are_enough(threshold))
 }
 
-pub fn set_link(edit pager: Pager, edit mirror: Mirror, link: Link, is_linked: Bool) -> Revision? {
+// Returns none if the link was that way already.
+pub fn set_link(edit pager: Pager, edit mirror: Mirror, link: Link, is_linked: Bool) -> Change? {
   proved require if mirror.agrees { is_sound(mirror) }
   claim if mirror.agrees { old mirror.agrees }
   claim if succeeds and mirror.agrees {
     is_sound(mirror) and mirror.links.are_set(old mirror.links, link.a, link.b, is_linked)
   }
 
-  if is_linked {
+  revision = if is_linked {
     engine.add_link(edit pager, edit mirror, link)
   } else {
     engine.remove_link(edit pager, edit mirror, link)
   }
+
+  Change { link, is_added: is_linked, revision: try revision }
 }
 
 pub fn reasons(edit pager: Pager, link: Link) -> Reasons {

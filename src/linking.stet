@@ -1,9 +1,10 @@
 // The edits of a hand link, a membership and the threshold. Each keeps the rule in link_rule.stet.
+import ./changes { Change }
 import ./engine { Link, is_sound }
-import ./graph { Revision, Topic }
+import ./graph { Topic }
 import ./link_rule {
-  Change, adjust_shared_count, connects, follows_counts, has_hand_link, is_in_step,
-  keeps_hand_links, new_mirror, set_link, write_membership,
+  adjust_shared_count, connects, follows_counts, has_hand_link, is_in_step, keeps_hand_links,
+  new_mirror, set_link, write_membership,
 }
 import ./mirror { Mirror }
 import ./pager { Pager }
@@ -11,7 +12,7 @@ import ./roster { Membership, Reasons, Threshold }
 import ./rounds
 
 // What became of a link when its hand link was set or taken away.
-pub type Outcome = changed(Revision) | unchanged | kept_by_members
+pub type Outcome = changed(Change) | unchanged | kept_by_members
 
 // How many links a new threshold made and broke.
 pub data ThresholdChanges { linked: Int, unlinked: Int }
@@ -110,8 +111,8 @@ pub fn edit_membership(
 
     if other == topic { continue }
     link = Link { a: min(other, topic), b: max(other, topic) }
-    if adjust_shared_count(edit pager, edit mirror, link, step, threshold) is some(revision) {
-      changes.push(Change { link, is_added: is_in, revision })
+    if adjust_shared_count(edit pager, edit mirror, link, step, threshold) is some(change) {
+      changes.push(change)
     }
   }
 

@@ -25,7 +25,8 @@ pub fn expect_stored(edit pager: Pager, site: Site) {
 }
 
 // Makes one link's change in the model, and expects the search to have found what that moves.
-pub fn expect_search(edit model: Model, link: Link, revision: Revision, is_added: Bool) {
+pub fn expect_search(edit model: Model, change: Change) {
+  Change { link, is_added, revision } = change
   before = model.cores()
   model.set(link.a, link.b, is_added)
   expect revision.level == min(before[link.a], before[link.b])
@@ -41,7 +42,11 @@ pub fn check_hand_link(edit pager: Pager, edit site: Site, link: Link, is_by_han
   outcome = set_hand_link(edit pager, link, is_by_hand)
   expect (outcome is :kept_by_members) == (site.shared(link.a, link.b) >= site.threshold)
   expect (outcome is :changed(_)) == (site.graph().has(link.a, link.b) != model.has(link.a, link.b))
-  if outcome is :changed(revision) { expect_search(edit model, link, revision, is_by_hand) }
+  if outcome is :changed(change) {
+    expect change.link == link and change.is_added == is_by_hand
+    expect_search(edit model, change)
+  }
+
   expect_stored(edit pager, site)
 }
 
@@ -58,7 +63,7 @@ pub fn check_membership(edit pager: Pager, edit site: Site, membership: Membersh
     == differences(model, site.graph())
   for change in changes {
     expect change.is_added == is_in
-    expect_search(edit model, change.link, change.revision, is_in)
+    expect_search(edit model, change)
   }
 }
 

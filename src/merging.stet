@@ -2,11 +2,11 @@
 //
 // A merge moves all its members first, and only notes what that does to the counts of shared
 // members. Then it writes each pair's count once, and makes or breaks the pair's link to match.
+import ./changes { Change }
 import ./engine { Link }
 import ./graph { Topic }
 import ./link_rule {
-  Change, adjust_shared_count, follows_counts, is_in_step, keeps_hand_links, new_mirror,
-  write_membership,
+  adjust_shared_count, follows_counts, is_in_step, keeps_hand_links, new_mirror, write_membership,
 }
 import ./mirror { Mirror }
 import ./page { Damaged }
@@ -181,8 +181,7 @@ fn Backlog.settle(
 
   step = try @steps.swap_remove(other)
   link = Link { a: min(other, @topic), b: max(other, @topic) }
-  revision = try adjust_shared_count(edit pager, edit mirror, link, step, threshold)
-  Change { link, is_added: step > 0, revision }
+  adjust_shared_count(edit pager, edit mirror, link, step, threshold)
 }
 
 // These two are rules of thumb, which change the order of a merge's links and never its result.

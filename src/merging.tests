@@ -23,7 +23,7 @@ fn check_merge(edit pager: Pager, edit site: Site, topics: Merge) {
     == differences(model, site.graph())
   for change in merged.changes {
     expect change.is_added != model.has(change.link.a, change.link.b)
-    expect_search(edit model, change.link, change.revision, change.is_added)
+    expect_search(edit model, change)
   }
 }
 
