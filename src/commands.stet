@@ -1,15 +1,15 @@
 // What each command does. They return their output, which is printed once the database is unlocked,
 // so that a slow reader of it holds nobody up.
+import ./batches
 import ./changes { Change, Move, whole_moves }
-import ./edits { Edit, Line }
+import ./edits { Line }
 import ./engine { Link }
 import ./graph { Topic }
 import ./link_rule
 import ./linking
-import ./merging { Merge, Merged }
+import ./merging { Merge }
 import ./order
-import ./pager { Database, Pager }
-import ./rerun
+import ./pager { Database }
 import ./roster { Member, Membership, Threshold }
 import ./verify
 
@@ -55,6 +55,80 @@ pub fn merge(database: Database, pair: Merge) -> Text {
   "merged {pair.from} into {pair.into}: {counts}\n" + describe(merged.changes)
 }
 
+pub fn threshold(database: Database) -> Text {
+  "{pager.read(database, (edit pages) => roster.threshold(edit pages))}\n"
+}
+
+pub fn set_threshold(database: Database, wanted: Threshold) -> Text {
+  counts = pager.change(database, (edit pages) => linking.set_threshold(edit pages, wanted))
+  "threshold {wanted}: {counts.linked} linked, {counts.unlinked} unlinked\n"
+}
+
+// Commits all the edits together.
+pub fn apply(database: Database, batch: [Line]) -> Text {
+  totals = pager.change(database, (edit pages) => batches.apply(edit pages, batch))
+  var output = "{totals.added} added, {totals.removed} removed, {totals.unchanged} unchanged\n"
+    + "{totals.promotions} promoted, {totals.demotions} demoted, {totals.searched} searched\n"
+  if batch.any(line => line.step is :join(_) | :leave(_) | :merge(_)) {
+    output.add("{totals.joined} joined, {totals.left} left, {totals.unchanged_members} unchanged\n")
+  }
+
+  output
+}
+
+pub fn core(database: Database, topics: [Topic]) -> Text {
+  pager.read(database, (edit pages) => {
+    var output = ""
+    for topic in topics {
+      output.add("{topic} {graph.standing(edit pages, topic).core}\n")
+    }
+
+    output
+  })
+}
+
+pub fn neighbors(database: Database, topic: Topic) -> Text {
+  one_per_line(pager.read(database, (edit pages) => graph.neighbors(edit pages, topic)))
+}
+
+pub fn members(database: Database, topic: Topic) -> Text {
+  one_per_line(pager.read(database, (edit pages) => roster.members(edit pages, topic)))
+}
+
+pub fn topics(database: Database, member: Member) -> Text {
+  one_per_line(pager.read(database, (edit pages) => roster.topics(edit pages, member)))
+}
+
+pub fn why(database: Database, link: Link) -> Text {
+  (is_linked, reasons) = pager.read(database, (edit pages) => {
+    (graph.has_link(edit pages, link.a, link.b), link_rule.reasons(edit pages, link))
+  })
+
+  state = if is_linked { "linked" } else { "not linked" }
+  "{state}, {reasons.shared} shared{if reasons.is_by_hand { ", by hand" } else { "" }}\n"
+}
+
+// Lists the topics whose number is at least `lowest`, or else those with the highest number. It
+// reads only the part of the index that has them.
+pub fn top(database: Database, lowest: Int?) -> Text {
+  var found = List<(Topic, Size)>()
+  pager.read(database, (edit pages) => {
+    from = lowest else order.highest_core(edit pages)
+    order.each_from(edit pages, from, (topic, core) => found.push((topic, core)))
+  })
+
+  found.sort_by(((topic, core)) => (-core, topic))
+  var output = ""
+  for (topic, core) in found { output.add("{topic} {core}\n") }
+  output
+}
+
+pub fn verify(database: Database) -> Text {
+  found = pager.read(database, (edit pages) => verify.check(edit pages))
+  links = if found.links == 1 { "1 link" } else { "{found.links} links" }
+  "ok: {found.topics} topics, {links}, highest number {found.highest_core}, {found.pages} pages\n"
+}
+
 // Lists the links that went, those that came, any searches that were asked for, and then each topic
 // whose number ends up different.
 fn describe(changes: [Change], explains: Bool = false) -> Text {
@@ -82,144 +156,8 @@ fn describe_search(change: Change) -> Text {
   "searched at {change.revision.level}: {if topics.is_empty() { "none" } else { topics }}\n"
 }
 
-pub fn threshold(database: Database) -> Text {
-  "{pager.read(database, (edit pages) => roster.threshold(edit pages))}\n"
-}
-
-pub fn set_threshold(database: Database, wanted: Threshold) -> Text {
-  counts = pager.change(database, (edit pages) => linking.set_threshold(edit pages, wanted))
-  "threshold {wanted}: {counts.linked} linked, {counts.unlinked} unlinked\n"
-}
-
-data Totals {
-  added: Int = 0,
-  removed: Int = 0,
-  unchanged: Int = 0,
-  promotions: Int = 0,
-  demotions: Int = 0,
-  searched: Int = 0,
-  joined: Int = 0,
-  left: Int = 0,
-  unchanged_members: Int = 0,
-}
-
-// Makes the edits one after another, each link with its own search, and commits them all together.
-pub fn apply(database: Database, batch: [Line]) -> Text {
-  var totals = Totals {}
-  pager.change(database, (edit pages) => {
-    rerun.check(edit pages, batch)
-    for line in batch { apply_one(edit pages, line.step, edit totals) }
-  })
-
-  var output = "{totals.added} added, {totals.removed} removed, {totals.unchanged} unchanged\n"
-    + "{totals.promotions} promoted, {totals.demotions} demoted, {totals.searched} searched\n"
-  if batch.any(line => line.step is :join(_) | :leave(_) | :merge(_)) {
-    output.add("{totals.joined} joined, {totals.left} left, {totals.unchanged_members} unchanged\n")
-  }
-
-  output
-}
-
-fn apply_one(edit pages: Pager, step: Edit, edit totals: Totals) {
-  is_added = step is :add(_) | :join(_)
-  match step {
-    :add(link) | :remove(link) => match linking.set_hand_link(edit pages, link, is_added) {
-      :changed(change) => totals.count_change(change)
-      :unchanged | :kept_by_members => totals.unchanged += 1
-    }
-    :join(membership) | :leave(membership) => {
-      changes = linking.set_membership(edit pages, membership, is_added) else {
-        totals.unchanged_members += 1
-        return
-      }
-
-      if is_added { totals.joined += 1 } else { totals.left += 1 }
-      for change in changes { totals.count_change(change) }
-    }
-    :merge(pair) => totals.count_merge(merging.merge(edit pages, pair))
-  }
-}
-
-// Counts a link, and each number that it moved.
-fn Totals.count_change(edit self, change: Change) {
-  @count_link(change)
-  @count_rise(change.step() * change.revision.changed.size)
-}
-
-// Counts what the `merge` command would list, so not a number that moves and comes back.
-fn Totals.count_merge(edit self, merged: Merged) {
-  @left += merged.moved + merged.already_there
-  @joined += merged.moved
-  @unchanged_members += merged.already_there
-  for change in merged.changes { @count_link(change) }
-  for move in whole_moves(merged.changes) { @count_rise(move.last - move.first) }
-}
-
-fn Totals.count_link(edit self, change: Change) {
-  @searched += change.revision.expanded.size
-  if change.is_added { @added += 1 } else { @removed += 1 }
-}
-
-// A fall is a rise below zero.
-fn Totals.count_rise(edit self, rise: Int) {
-  if rise > 0 { @promotions += rise } else { @demotions -= rise }
-}
-
-pub fn core(database: Database, topics: [Topic]) -> Text {
-  pager.read(database, (edit pages) => {
-    var output = ""
-    for topic in topics {
-      output.add("{topic} {graph.standing(edit pages, topic).core}\n")
-    }
-
-    output
-  })
-}
-
-pub fn neighbors(database: Database, topic: Topic) -> Text {
-  one_per_line(pager.read(database, (edit pages) => graph.neighbors(edit pages, topic)))
-}
-
-pub fn members(database: Database, topic: Topic) -> Text {
-  one_per_line(pager.read(database, (edit pages) => roster.members(edit pages, topic)))
-}
-
-pub fn topics(database: Database, member: Member) -> Text {
-  one_per_line(pager.read(database, (edit pages) => roster.topics(edit pages, member)))
-}
-
 fn one_per_line<T: Shown>(ids: [T]) -> Text {
   var output = ""
   for id in ids { output.add("{id}\n") }
   output
-}
-
-pub fn why(database: Database, link: Link) -> Text {
-  (is_linked, reasons) = pager.read(database, (edit pages) => {
-    (graph.has_link(edit pages, link.a, link.b), link_rule.reasons(edit pages, link))
-  })
-
-  state = if is_linked { "linked" } else { "not linked" }
-  "{state}, {reasons.shared} shared{if reasons.is_by_hand { ", by hand" } else { "" }}\n"
-}
-
-// Lists the topics whose number is at least `lowest`, or else those with the highest number. It
-// reads only the part of the index that has them.
-pub fn top(database: Database, lowest: Int?) -> Text {
-  var found = List<(Topic, Size)>()
-  pager.read(database, (edit pages) => {
-    from = lowest else order.highest_core(edit pages)
-    order.each_from(edit pages, from, (topic, core) => found.push((topic, core)))
-  })
-
-  found.sort_by(((topic, core)) => (-core, topic))
-  var output = ""
-  for (topic, core) in found { output.add("{topic} {core}\n") }
-  output
-}
-
-pub fn check(database: Database) -> Text {
-  found = pager.read(database, (edit pages) => verify.check(edit pages))
-  links = if found.links == 1 { "1 link" } else { "{found.links} links" }
-  "ok: {found.topics} topics, {links}, highest number {found.highest_core}, {found.pages} pages\n"
 }

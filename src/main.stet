@@ -176,7 +176,7 @@ fn run(options: Options) -> Text {
     :topics(db, member) => commands.topics(options.database(db), member)
     :why(db, a, b) => commands.why(options.database(db), link(a, b))
     :top(db, flags) => commands.top(options.database(db), flags.min)
-    :verify(db) => commands.check(options.database(db))
+    :verify(db) => commands.verify(options.database(db))
   }
 }
 
