@@ -48,8 +48,15 @@ claim before commands.apply(_, batch) {
   any edits.read_batch(_) returned accepted { accepted == batch }
 }
 
-// Only the engine's two edits change the graph's trees, and nothing goes around the Mirror that the
-// proofs follow.
+// Only the trees edit pages, apart from making the roster's blank roots. So the three pairs of
+// lists that follow cover every write. Each pair closes another way around the proofs.
+claim never uses pager.Pager.frame_to_edit except [
+  btree.Tree.put,
+  btree.Tree.remove,
+  pager.Pager.add_roots,
+]
+
+// Every write goes through the Mirror, or the proofs wouldn't see it.
 claim never uses btree.Tree.put except [
   mirror.Mirror.put_link,
   mirror.Mirror.put_standing,
@@ -67,14 +74,8 @@ claim never uses btree.Tree.remove except [
   mirror.Mirror.delete_pair,
 ]
 
-claim never uses pager.Pager.frame_to_edit except [
-  btree.Tree.put,
-  btree.Tree.remove,
-  pager.Pager.add_roots,
-]
-
-claim never uses graph.neighbors except [mirror.Mirror.neighbors, commands.neighbors]
-
+// Every write to the graph's trees is part of one of the engine's two edits, which are proved to
+// keep the numbers right. The other functions in these lists only write to the roster's trees.
 claim never uses btree.Tree.put except [
   engine.add_link,
   engine.remove_link,
@@ -90,7 +91,8 @@ claim never uses btree.Tree.remove except [
   mirror.Mirror.delete_pair,
 ]
 
-// Every write is part of one of the four edits that are proved to keep the links in step.
+// Every write to any tree is part of one of the four edits that are proved to keep the links in
+// step with the members, the hand links and the threshold.
 claim never uses btree.Tree.put except [
   linking.edit_hand_link,
   linking.edit_membership,
@@ -104,6 +106,9 @@ claim never uses btree.Tree.remove except [
   linking.edit_threshold,
   merging.edit_merge,
 ]
+
+// A search reads neighbors only through the Mirror, which notes each topic that it expands.
+claim never uses graph.neighbors except [mirror.Mirror.neighbors, commands.neighbors]
 
 // Keeps a graph of linked topics in the folder DB, with each topic's core number.
 data Options {
