@@ -53,7 +53,7 @@ claim before commands.apply(_, batch) {
 claim never uses pager.Pager.frame_to_edit except [
   btree.Tree.put,
   btree.Tree.remove,
-  pager.Pager.add_roots,
+  pager.Pager.make_roster_roots,
 ]
 
 // Every write goes through the Mirror, or the proofs wouldn't see it.

@@ -4,6 +4,9 @@
 // then the body. The number tells a page that was written in the wrong place from the right one.
 import crc
 
+// The page file's name in a database's folder.
+pub const pages_name = "pages"
+
 pub const page_bytes = 4096
 pub const body_words = 510
 

@@ -4,11 +4,9 @@
 // replay of a committed log writes to the page file.
 import io
 import ./checksums { Checksums, Stamp }
-import ./page { Body, Damaged, page_bytes }
+import ./page { Body, Damaged, page_bytes, pages_name }
 import ./redo_log { Draft, MaybeSaved, RedoLog }
 import ./syncing { sync_folder }
-
-const pages_name = "pages"
 
 // Page 0 is the header. These are the first words of its body, and the rest are checksums.
 const header_page = 0
@@ -16,20 +14,24 @@ const format_word = 0
 const page_count_word = 1
 const first_free_word = 2
 const commit_count_word = 3  // This keeps each header different from all the earlier ones.
-const added_roots_at = 4
+const roster_roots_at = 4
 
-const format = 0x02_74_69_6e_6b  // "knit", version 2
+// The format word is "knit" and a version. All three versions are read.
+//
+// Format 1 records no checksums. It's never written, so a file's first change upgrades it.
+const format_1 = 0x01_74_69_6e_6b
 
-// Version 1 is the same, except that it records no checksums. The first change upgrades it.
-const first_format = 0x01_74_69_6e_6b
+// Format 2 adds the record of checksums. A new file has it.
+const format_2 = 0x02_74_69_6e_6b
 
-// Version 3 also has added roots. A file only gets it once it needs them, and from then on older
-// builds refuse the file, since their edits would leave the added trees out of step.
-const extended_format = 0x03_74_69_6e_6b
+// Format 3 adds the roster's roots. A file only gets it once it needs them, and from then on older
+// builds refuse the file, since their edits would leave the roster out of step.
+const format_3 = 0x03_74_69_6e_6b
 
-// The root pages of the trees that a file isn't created with.
-const added_root_count = 4
-pub type AddedRoots = [Int; added_root_count]
+// The root pages of the trees in roster.stet. A file isn't created with them, so unlike the graph's
+// they have no fixed place, and the header says where they are.
+const roster_root_count = 4
+pub type RosterRoots = [Int; roster_root_count]
 
 // A free page has this mark in its first word, and the next free page in its second.
 const free_mark = -1
@@ -58,7 +60,7 @@ pub type Pager {
   checksums: Checksums,
   pub readonly page_count: Size,
   first_free: Int,
-  pub readonly added_roots: AddedRoots?,
+  pub readonly roster_roots: RosterRoots?,
   frames: List<Frame> = [],
   frame_by_page: Map<Int, Size> = Map(),
   clock_hand: Size = 0,
@@ -137,16 +139,16 @@ fn header_of(
   first_block: Body,
   page_count: Size,
   first_free: Int,
-  added_roots: AddedRoots?,
+  roster_roots: RosterRoots?,
 ) -> Body {
   var header = first_block
-  header[format_word] = format
+  header[format_word] = format_2
   header[page_count_word] = page_count
   header[first_free_word] = first_free
   header[commit_count_word] += 1
-  if added_roots is some(roots) {
-    header[format_word] = extended_format
-    header[added_roots_at..][..added_root_count].copy_from(roots)
+  if roster_roots is some(roots) {
+    header[format_word] = format_3
+    header[roster_roots_at..][..roster_root_count].copy_from(roots)
   }
 
   header
@@ -154,7 +156,7 @@ fn header_of(
 
 fn Pager.open(cache_pages: CachePages, take files: Files) -> Pager {
   header = files.read(header_page, checksums.unrecorded)
-  is_known = [first_format, format, extended_format].has(header[format_word])
+  is_known = [format_1, format_2, format_3].has(header[format_word])
   if not is_known or not 0 < header[page_count_word] <= Size.largest() {
     fail Damaged { what: "the page file has an unknown format" }
   }
@@ -164,15 +166,15 @@ fn Pager.open(cache_pages: CachePages, take files: Files) -> Pager {
     fail Damaged { what: "the page file is longer than its header says" }
   }
 
-  var roots = [0; added_root_count]
-  roots.copy_from(header[added_roots_at..][..added_root_count])
+  var roots = [0; roster_root_count]
+  roots.copy_from(header[roster_roots_at..][..roster_root_count])
   Pager {
     cache_pages,
     files,
     checksums: Checksums(header),
     page_count: header[page_count_word],
     first_free: header[first_free_word],
-    added_roots: if header[format_word] == extended_format { roots } else { none },
+    roster_roots: if header[format_word] == format_3 { roots } else { none },
   }
 }
 
@@ -257,13 +259,15 @@ fn Pager.commit(edit self) {
   if @files.draft.take() is some(started) {
     var draft = started
     first_block = @checksums.save(edit @page_count, (number, body) => put(edit draft, number, body))
-    header = header_of(first_block, @page_count, @first_free, @added_roots)
+    header = header_of(first_block, @page_count, @first_free, @roster_roots)
     _ = put(edit draft, header_page, header)
     @files.log = draft.commit(@files.folder)
   }
 }
 
-// Its callers have to prove the fact.
+// States a guarantee in the middle of a function, where a claim can't go. Its callers have to prove
+// the fact. A `prove` step would only be a hint, which is left out of the list of claims and may be
+// pruned as unneeded.
 fn holds(fact: ProofOnly<Bool>) {
   proved require fact
 }
@@ -296,12 +300,12 @@ pub fn Pager.allocate(edit self) -> Int {
   number
 }
 
-// Returns the added roots, and makes them as blank pages if the file has none yet.
-pub fn Pager.add_roots(edit self) -> AddedRoots {
-  if @added_roots is some(roots) { return roots }
-  var roots = [0; added_root_count]
+// Returns the roster's roots, and makes them as blank pages if the file has none yet.
+pub fn Pager.make_roster_roots(edit self) -> RosterRoots {
+  if @roster_roots is some(roots) { return roots }
+  var roots = [0; roster_root_count]
   for edit root in roots { root = @allocate() }
-  @added_roots = roots
+  @roster_roots = roots
   roots
 }
 

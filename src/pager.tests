@@ -148,7 +148,7 @@ test "a file of the first format is read, and a change starts to record its chec
 
   change(database, (edit pager) => pager.body_to_edit(2)[7] = 1)
   expect marks(database) == [0, 1]
-  expect page.decode(0, page_of(io.read("db/pages"), 0)) is some(body) and body[0] == format
+  expect page.decode(0, page_of(io.read("db/pages"), 0)) is some(body) and body[0] == format_2
   io.open_to_write("db/pages").write_at(2 * page_bytes, page_of(before, 2))
   expect marks(database) fails Damaged { what: "page 2 isn't from the same commit as the header" }
 }
@@ -157,7 +157,7 @@ fn stored_format() -> Int? {
   page.decode(0, page_of(io.read("db/pages"), 0)).map(body => body[0])
 }
 
-test "a file keeps the second format until it gets added roots, and then keeps those" {
+test "a file keeps the second format until it gets the roster's roots, and then keeps those" {
   database = new_database(each(1, 100))
   change(database, (edit pager) => {
     grow_and_mark(edit pager, 1)
@@ -166,15 +166,15 @@ test "a file keeps the second format until it gets added roots, and then keeps t
 
   // Older builds open only versions 1 and 2.
   expect stored_format() == 0x02_74_69_6e_6b
-  expect read(database, (edit pager) => pager.added_roots) is none
+  expect read(database, (edit pager) => pager.roster_roots) is none
   for _ in 0..2 {
-    expect change(database, (edit pager) => pager.add_roots()) == [4, 6, 7, 8]
+    expect change(database, (edit pager) => pager.make_roster_roots()) == [4, 6, 7, 8]
     expect stored_format() == 0x03_74_69_6e_6b
   }
 
   change(database, (edit pager) => pager.body_to_edit(1)[7] = 2)
   expect stored_format() == 0x03_74_69_6e_6b
-  expect read(database, (edit pager) => pager.added_roots) == [4, 6, 7, 8]
+  expect read(database, (edit pager) => pager.roster_roots) == [4, 6, 7, 8]
   expect marks(database) == [2, 1, 1, 0, 1, 0, 0, 0]
 }
 

@@ -7,7 +7,7 @@
 // Slot 0 is a header. Each other slot holds a different page, in no order.
 import io
 import ./checksums { Stamp, unrecorded }
-import ./page { Damaged, page_bytes }
+import ./page { Damaged, page_bytes, pages_name }
 import ./syncing { sync_file, sync_folder }
 
 const draft_name = "redo.draft"
@@ -42,7 +42,7 @@ pub fn start_draft(folder: io.Folder, pages: io.File) -> Draft {
   claim before io.Folder.create_new(place, name) { place == folder and name == draft_name }
 
   (kept_pages, base) = (pages.size() / page_bytes, version_of(pages))
-  file = folder.create_new(draft_name, replacing: "pages")
+  file = folder.create_new(draft_name, replacing: pages_name)  // So it gets the same permissions.
   Draft { log: RedoLog { file, kept_pages }, base }
 }
 

@@ -6,7 +6,7 @@
 import ./btree { Tree }
 import ./graph { Topic }
 import ./page { Damaged }
-import ./pager { AddedRoots, Pager }
+import ./pager { Pager, RosterRoots }
 
 pub type Member = Int where it >= 0
 pub type Threshold = Int where 1 <= it <= 1_000_000
@@ -31,7 +31,7 @@ pub data Trees {
 const threshold_key = 0
 const first_threshold = 1
 
-fn trees_at(roots: AddedRoots) -> Trees {
+fn trees_at(roots: RosterRoots) -> Trees {
   Trees {
     by_topic: Tree<2, 0> { root: roots[0] },
     by_member: Tree<2, 0> { root: roots[1] },
@@ -40,9 +40,9 @@ fn trees_at(roots: AddedRoots) -> Trees {
   }
 }
 
-pub fn trees_to_read(pager: Pager) -> Trees? { trees_at(try pager.added_roots) }
+pub fn trees_to_read(pager: Pager) -> Trees? { trees_at(try pager.roster_roots) }
 
-fn trees_to_edit(edit pager: Pager) -> Trees { trees_at(pager.add_roots()) }
+fn trees_to_edit(edit pager: Pager) -> Trees { trees_at(pager.make_roster_roots()) }
 
 // Returns the numbers of the trees' pages, and fails if a tree is out of shape.
 pub fn checked_pages(edit pager: Pager) -> List<Int> {

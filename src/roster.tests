@@ -9,7 +9,7 @@ with Fs, Disk, FileInfo, FileControl = FakeDisk.new()
 test "a roster that was never written is empty, and takes no pages" {
   with_graph((edit pager) => {
     expect_rows(edit pager, Rows {})
-    expect pager.added_roots is none and checked_pages(edit pager).is_empty()
+    expect pager.roster_roots is none and checked_pages(edit pager).is_empty()
   })
 }
 
