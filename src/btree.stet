@@ -99,6 +99,15 @@ pub fn Tree.scan<k, v, E>(
   }
 }
 
+// Takes a tree whose keys are pairs of ids, and visits the second id of each pair that starts with
+// `first`, in increasing order.
+pub fn each_under(edit pager: Pager, tree: Tree<2, 0>, first: Int, visit: fn(Int)) {
+  tree.scan(edit pager, [first, 0], (key, _) => {
+    if key[0] == first { visit(key[1]) }
+    key[0] == first
+  })
+}
+
 // Returns the highest key that's lower than `key`.
 pub fn Tree.last_before<k, v>(self, edit pager: Pager, key: [Int; k]) -> [Int; k]? {
   @last_under(edit pager, Node { number: @root }, key)

@@ -71,11 +71,7 @@ pub fn delete_link(edit pager: Pager, a: Topic, b: Topic) {
 // The neighbors are in increasing order.
 pub fn neighbors(edit pager: Pager, topic: Topic) -> List<Topic> {
   var found = List<Topic>()
-  links.scan(edit pager, [topic, 0], (key, _) => {
-    if key[0] == topic { found.push(key[1]) }
-    key[0] == topic
-  })
-
+  btree.each_under(edit pager, links, topic, neighbor => found.push(neighbor))
   found
 }
 

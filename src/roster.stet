@@ -79,23 +79,16 @@ pub fn delete_membership(edit pager: Pager, membership: Membership) {
 // The members are in increasing order.
 pub fn members(edit pager: Pager, topic: Topic) -> List<Member> {
   trees = trees_to_read(pager) else return []
-  listed_under(edit pager, trees.by_topic, topic).map(id => Member(id))
+  var found = List<Member>()
+  btree.each_under(edit pager, trees.by_topic, topic, member => found.push(member))
+  found
 }
 
 // The topics are in increasing order.
 pub fn topics(edit pager: Pager, member: Member) -> List<Topic> {
   trees = trees_to_read(pager) else return []
-  listed_under(edit pager, trees.by_member, member).map(id => Topic(id))
-}
-
-// Returns the second word of each key that starts with `first`.
-fn listed_under(edit pager: Pager, tree: Tree<2, 0>, first: Int) -> List<Int> {
-  var found = List<Int>()
-  tree.scan(edit pager, [first, 0], (key, _) => {
-    if key[0] == first { found.push(key[1]) }
-    key[0] == first
-  })
-
+  var found = List<Topic>()
+  btree.each_under(edit pager, trees.by_member, member, topic => found.push(topic))
   found
 }
 
