@@ -1,6 +1,6 @@
 import random
 import system { FakeDisk }
-import ./fixtures { add, remove, with_graph }
+import ./fixtures { add, random_pair, remove, with_graph }
 import ./model { Model }
 import ./order
 
@@ -47,12 +47,6 @@ fn expect_stored(edit pager: Pager, model: Model, cores: [Int]) {
   expect indexed == ranks.filter(rank => rank.0 > 0).sorted()
 }
 
-// Returns two different topics.
-fn any_pair(edit rng: random.Rng, topic_count: Int) -> (Topic, Topic) {
-  a = rng.below(topic_count)
-  (a, (a + 1 + rng.below(topic_count - 1)) % topic_count)
-}
-
 test "closing a ring promotes all of it, and opening it demotes all of it" {
   with_graph((edit pager) => {
     for a in 0..49 { _ = add(edit pager, Link { a, b: a + 1 }) }
@@ -78,13 +72,13 @@ test "random edits agree with the model" {
   var rng = random.new(each(1..=3)), model = Model.new(topic_count)
   with_graph((edit pager) => {
     for _ in 0..edits {
-      (a, b) = any_pair(edit rng, topic_count)
+      (a, b) = random_pair(edit rng, topic_count)
       check_edit(edit pager, edit model, a, b, true)
     }
 
     // Then links come and go, and at last they all go.
     for _ in 0..edits {
-      (a, b) = any_pair(edit rng, topic_count)
+      (a, b) = random_pair(edit rng, topic_count)
       if rng.below(2) == 0 {
         check_edit(edit pager, edit model, a, b, true)
       } else {

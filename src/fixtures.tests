@@ -1,5 +1,6 @@
 // Helpers that several modules' tests share.
 import io
+import random
 import ./engine { Link }
 import ./graph { Revision }
 import ./mirror { Mirror }
@@ -21,4 +22,10 @@ pub fn add(edit pager: Pager, link: Link) -> Revision? {
 pub fn remove(edit pager: Pager, link: Link) -> Revision? {
   var mirror = Mirror.new()
   engine.remove_link(edit pager, edit mirror, link)
+}
+
+// Returns two different numbers that are below `count`.
+pub fn random_pair(edit rng: random.Rng, count: Int) -> (Int, Int) {
+  a = rng.below(count)
+  (a, (a + 1 + rng.below(count - 1)) % count)
 }

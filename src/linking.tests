@@ -1,6 +1,6 @@
 import random
 import system { FakeDisk }
-import ./fixtures { with_graph }
+import ./fixtures { random_pair, with_graph }
 import ./model { Model, Site, differences }
 import ./pager { Database }
 import ./verify
@@ -102,11 +102,11 @@ test "random joins, leaves, hand links and thresholds agree with the model" {
   with_graph((edit pager) => {
     for add_percent in [70, 30, 5] {
       for _ in 0..80 {
-        (a, is_added) = (rng.below(topic_count), rng.below(100) < add_percent)
+        (a, b) = random_pair(edit rng, topic_count)
+        is_added = rng.below(100) < add_percent
         if rng.below(10) == 0 {
           check_threshold(edit pager, edit site, 1 + rng.below(4))
         } else if rng.below(4) == 0 {
-          b = (a + 1 + rng.below(topic_count - 1)) % topic_count
           check_hand_link(edit pager, edit site, Link { a, b }, is_added)
         } else {
           membership = Membership { member: rng.below(member_count), topic: a }

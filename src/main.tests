@@ -6,6 +6,7 @@ import server/scenarios {
   CommandResult, check_all_or_nothing, check_concurrent, main_host, read_file_bytes, remove_file,
   run_command, start_command, write_file,
 }
+import ./fixtures { random_pair }
 import ./model { Site, differences }
 import ./page
 
@@ -548,8 +549,8 @@ test "random merges print what the model says" with scenarios {
       }
 
       expect run_command("apply db", input: joins).exit_code == 0
-      (from, before) = (rng.below(topics.size), site)
-      into = (from + 1 + rng.below(topics.size - 1)) % topics.size
+      (from, into) = random_pair(edit rng, topics.size)
+      before = site
       site.merge(from, into)
       in_both = before.shared(from, into)
       counts = "{before.members[from].size - in_both} moved, {in_both} there already"
@@ -566,8 +567,8 @@ test "random merges print what the model says" with scenarios {
 // Returns a line for the members 0 to 3, and makes its edit in the model. With it comes the same
 // line with any merge written out as leaves and joins.
 fn random_line(edit rng: random.Rng, edit site: Site) -> (Text, Text) {
-  (member, a, is_set) = (rng.below(4), rng.below(topics.size), rng.below(3) > 0)
-  b = (a + 1 + rng.below(topics.size - 1)) % topics.size
+  (member, is_set) = (rng.below(4), rng.below(3) > 0)
+  (a, b) = random_pair(edit rng, topics.size)
   line = match rng.below(4) {
     0 => {
       moves = site.members[a].keys()
@@ -648,8 +649,7 @@ test "a merge line doesn't count a number that moves and comes back" with scenar
 test "a merge line counts each number by how far it ends from where it began" with scenarios {
   with_random_sites((edit rng, start, _) => {
     var site = start
-    from = rng.below(topics.size)
-    into = (from + 1 + rng.below(topics.size - 1)) % topics.size
+    (from, into) = random_pair(edit rng, topics.size)
     site.merge(from, into)
     (was, now) = (start.graph().cores(), site.graph().cores())
     rises = List.filled_by(topics.size, index => now[index] - was[index])

@@ -1,6 +1,6 @@
 import random
 import system { FakeDisk }
-import ./fixtures { with_graph }
+import ./fixtures { random_pair, with_graph }
 import ./linking {
   check_hand_link, check_membership, check_threshold, expect_search, expect_stored, set_hand_link,
   set_membership, set_threshold,
@@ -38,17 +38,12 @@ test "merges of random topics agree with the model" {
         check_membership(edit pager, edit site, membership, true)
       }
 
-      link = random_link(edit rng, topic_count)
-      check_hand_link(edit pager, edit site, link, rng.below(2) == 0)
-      Link { a: from, b: into } = random_link(edit rng, topic_count)
+      (a, b) = random_pair(edit rng, topic_count)
+      check_hand_link(edit pager, edit site, Link { a, b }, rng.below(2) == 0)
+      (from, into) = random_pair(edit rng, topic_count)
       check_merge(edit pager, edit site, Merge { from, into })
     }
   })
-}
-
-fn random_link(edit rng: random.Rng, topic_count: Int) -> Link {
-  a = rng.below(topic_count)
-  Link { a, b: (a + 1 + rng.below(topic_count - 1)) % topic_count }
 }
 
 test "a merge reports a member whom only the topic lists" {

@@ -1,6 +1,6 @@
 import random
 import system { FakeDisk }
-import ./fixtures { with_graph }
+import ./fixtures { random_pair, with_graph }
 import ./graph
 import ./pager { Database }
 
@@ -41,8 +41,7 @@ const id_count = 40
 
 // Makes one write, to both the trees and the rows.
 fn write_any(edit pager: Pager, edit rows: Rows, edit rng: random.Rng, is_put: Bool) {
-  a = rng.below(id_count)
-  b = (a + 1 + rng.below(id_count - 1)) % id_count
+  (a, b) = random_pair(edit rng, id_count)
   key = if a < b { (a, b) } else { (b, a) }
   match (rng.below(2), is_put) {
     (0, true) => {
