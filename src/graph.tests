@@ -1,7 +1,6 @@
 import random
 import system { FakeDisk }
-import ./fixtures { with_graph }
-import ./pager { Database }
+import ./fixtures { grow_and_shrink, with_graph }
 
 with Fs, Disk, FileInfo, FileControl = FakeDisk.new()
 
@@ -101,20 +100,16 @@ fn expect_rows(edit pager: Pager, rows: Rows) {
 // The proofs of the edits take this for granted, as `Mirror.agrees`.
 test "the trees give back what was put in them, as they grow and shrink across commits" {
   var rng = random.new(each(1, 2)), rows = Rows {}
-  database = Database { folder: "db", cache_pages: 8 }
-  expect create("db")
-  for (put_percent, writes) in [(90, 2500), (50, 500), (2, 5000), (70, 500)] {
-    pager.change(database, (edit pages) => {
+  grow_and_shrink(
+    edit rows,
+    (edit pager, edit written, put_percent, writes) => {
       for _ in 0..writes {
-        write_any(edit pages, edit rows, edit rng, rng.below(100) < put_percent)
+        write_any(edit pager, edit written, edit rng, rng.below(100) < put_percent)
       }
-    })
-
-    pager.read(database, (edit pages) => {
-      expect_rows(edit pages, rows)
-      expect pages.page_count > 12
-      used = checked_pages(edit pages) + pages.own_pages()
-      expect used.sorted() == List.filled_by(pages.page_count, number => Int(number))
-    })
-  }
+    },
+    (edit pager, written) => {
+      expect_rows(edit pager, written)
+      expect pager.page_count > 12 and pager.roster_roots is none
+    },
+  )
 }

@@ -47,8 +47,8 @@ fn Model.largest_group(self, k: Int) -> List<Bool> {
   group
 }
 
-// Who is in each topic, and which pairs have a hand link. This is written from the words of the
-// ticket that added memberships, and works out every link afresh.
+// Who is in each topic, and which pairs have a hand link. This is written from rules 3 to 5 in
+// NOTES.md, and works out every link afresh.
 pub data Site { members: List<Set<Int>>, by_hand: Model, threshold: Int = 1 }
 
 pub fn Site.new(topic_count: Size) -> Site {

@@ -1,8 +1,6 @@
 import random
 import system { FakeDisk }
-import ./fixtures { random_pair, with_graph }
-import ./graph
-import ./pager { Database }
+import ./fixtures { grow_and_shrink, random_pair, with_graph }
 
 with Fs, Disk, FileInfo, FileControl = FakeDisk.new()
 
@@ -86,23 +84,19 @@ fn expect_rows(edit pager: Pager, rows: Rows) {
 
 test "the trees give back what was put in them, as they grow and shrink across commits" {
   var rng = random.new(each(1, 2)), rows = Rows {}
-  database = Database { folder: "db", cache_pages: 8 }
-  expect graph.create("db")
-  for (put_percent, writes) in [(90, 2500), (50, 500), (2, 5000), (70, 500)] {
-    pager.change(database, (edit pages) => {
+  grow_and_shrink(
+    edit rows,
+    (edit pager, edit written, put_percent, writes) => {
       for _ in 0..writes {
-        write_any(edit pages, edit rows, edit rng, rng.below(100) < put_percent)
+        write_any(edit pager, edit written, edit rng, rng.below(100) < put_percent)
       }
 
-      rows.threshold = put_percent
-      put_threshold(edit pages, put_percent)
-    })
-
-    pager.read(database, (edit pages) => {
-      expect_rows(edit pages, rows)
-      expect pages.page_count > 16
-      used = checked_pages(edit pages) + graph.checked_pages(edit pages) + pages.own_pages()
-      expect used.sorted() == List.filled_by(pages.page_count, number => Int(number))
-    })
-  }
+      written.threshold = put_percent
+      put_threshold(edit pager, put_percent)
+    },
+    (edit pager, written) => {
+      expect_rows(edit pager, written)
+      expect pager.page_count > 16
+    },
+  )
 }
