@@ -2,17 +2,12 @@
 # Has thresholds and merges link one topic to many small groups. Users can't choose the order
 # of that work, so it has to be quick whatever order the ids and the hand links are in.
 set -eu
+. "$(dirname "$0")/helpers.sh"
 
 n=30000
 
-# Each takes about a second at most. A busy machine doesn't use up CPU time.
-quickly() {
-  (ulimit -t 10 && exec "$PROGRAM" "$@") > out || { echo "$title: $* failed or stalled"; exit 1; }
-}
-
-expect_start() {
-  case "$1" in "$2"*) ;; *) echo "$title: expected '$2...', but got: $1"; exit 1 ;; esac
-}
+# Each command that has to be quick takes about a second at most.
+cpu_seconds=10
 
 # Group g is a pair, a triangle, or a pair with a tail that's added later and in the opposite order.
 # Its first topic shares a member with the hub.

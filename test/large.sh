@@ -2,6 +2,7 @@
 # Runs large graphs of several shapes through the built program, and checks each against a full
 # recalculation.
 set -eu
+. "$(dirname "$0")/helpers.sh"
 
 # Prints edits for links among 60,000 topics, a few of which are very popular.
 community() {
@@ -12,10 +13,6 @@ community() {
       if (a != b) print verb, a, b
     }
   }'
-}
-
-expect_start() {
-  case "$1" in "$2"*) ;; *) echo "expected '$2...', but got: $1"; exit 1 ;; esac
 }
 
 "$PROGRAM" init community

@@ -1,10 +1,7 @@
 #!/bin/sh
 # Runs large sets of memberships through the built program, and checks each with verify.
 set -eu
-
-expect_start() {
-  case "$1" in "$2"*) ;; *) echo "expected '$2...', but got: $1"; exit 1 ;; esac
-}
+. "$(dirname "$0")/helpers.sh"
 
 # Ten topics have the same 100,000 members.
 "$PROGRAM" init crowd

@@ -1,10 +1,7 @@
 #!/bin/sh
 # Merges a topic of 100,000 members, who are each in about ten topics, and checks it with verify.
 set -eu
-
-expect_start() {
-  case "$1" in "$2"*) ;; *) echo "expected '$2...', but got: $1"; exit 1 ;; esac
-}
+. "$(dirname "$0")/helpers.sh"
 
 # Everyone is in 0 and 2, every fourth member is in 1, and each is in eight of 1,000 small topics.
 "$PROGRAM" init db

@@ -1,14 +1,13 @@
 #!/bin/sh
 # Runs merges and thresholds that are only quick if their links come and go in a good order.
 set -eu
+. "$(dirname "$0")/helpers.sh"
 
-# Each takes a second or two, and a bad order takes minutes. A busy machine doesn't use up CPU time.
-quickly() {
-  (ulimit -t 20 && exec "$PROGRAM" "$@") > out || { echo "$*: failed or stalled"; exit 1; }
-}
+# Each takes a second or two, and a bad order takes minutes.
+cpu_seconds=20
 
 expect_line() {
-  grep -q "^$1" out || { echo "expected '$1...', but got: $(head -n 3 out)"; exit 1; }
+  grep -q "^$1" out || fail "expected '$1...', but got: $(head -n 3 out)"
 }
 
 expect_sound() {
