@@ -1,6 +1,8 @@
 #!/bin/sh
 # Fails each sync of an edit in turn, and checks all that the built program says. Its runtime also
 # complains of a file that's dropped after a failed sync, which a simulated command's output lacks.
+#
+# A development build logs each failed call as well, so this only passes with `--thorough`.
 set -eu
 
 if ! strace -o trace true 2> err; then
