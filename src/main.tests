@@ -10,22 +10,90 @@ import ./fixtures { random_pair }
 import ./model { Site, differences }
 import ./page
 
-fn prints(arguments: Str, stdout: Str) { expect run_command(arguments) == CommandResult { stdout } }
+fn with_machine(scene: fn()) { scenarios.run(main, autostart: false, scene) }
 
-fn refuses(arguments: Str, exit_code: Int, message: Str) {
-  expect run_command(arguments) == CommandResult { exit_code, stderr: "knit: {message}\n" }
+// Runs a test's commands on the new database "db".
+fn with_empty(scene: fn()) {
+  with_machine(() => {
+    prints("init db", "created\n")
+    scene()
+  })
 }
 
-// Runs a test's commands on the database "db", which has the path 1, 2, 3, 4.
+// The database has the path 1, 2, 3, 4.
 fn with_path(scene: fn()) {
-  scenarios.run(main, autostart: false, () => {
-    prints("init db", "created\n")
+  with_empty(() => {
     prints("add db 1 2", "linked 1 and 2\n1: 0 -> 1\n2: 0 -> 1\n")
     prints("add db 2 3", "linked 2 and 3\n3: 0 -> 1\n")
     prints("add db 3 4", "linked 3 and 4\n4: 0 -> 1\n")
     scene()
   })
 }
+
+// Beside that path, member 7 is in 1 and 3, which links them.
+fn with_member(scene: fn()) {
+  with_path(() => {
+    loads("join 7 1\njoin 7 3\n")
+    scene()
+  })
+}
+
+// Topic 1 has the members 7, 9, 10 and 11, and a hand link to 6. The threshold is 2.
+fn with_duplicate(scene: fn()) {
+  with_empty(() => {
+    prints("threshold db 2", "threshold 2: 0 linked, 0 unlinked\n")
+    applies(
+      "join 7 1\njoin 7 3\njoin 8 2\njoin 8 3\njoin 9 1\njoin 9 4\njoin 10 1\njoin 10 4\n"
+        + "join 11 1\njoin 11 2\njoin 11 5\nadd 1 6\nadd 3 4\n",
+      "3 added, 0 removed, 0 unchanged\n4 promoted, 0 demoted, 4 searched\n"
+        + "11 joined, 0 left, 0 unchanged\n",
+    )
+    scene()
+  })
+}
+
+// Expects a command to succeed, whatever it prints.
+fn runs(arguments: Str) { expect run_command(arguments).exit_code == 0 }
+
+fn prints(arguments: Str, stdout: Str) { expect run_command(arguments) == CommandResult { stdout } }
+
+fn refuses(arguments: Str, exit_code: Int, message: Str) {
+  expect run_command(arguments) == CommandResult { exit_code, stderr: "knit: {message}\n" }
+}
+
+// The next three are like those, for a batch in standard input.
+fn loads(batch: [u8]) { expect run_command("apply db", input: batch).exit_code == 0 }
+
+fn applies(batch: Str, stdout: Str) {
+  expect run_command("apply db", input: batch) == CommandResult { stdout }
+}
+
+fn refuses_batch(batch: [u8], message: Str) {
+  expect run_command("apply db", input: batch)
+    == CommandResult { exit_code: 2, stderr: "knit: {message}\n" }
+}
+
+fn page_file() -> List<u8> {
+  read_file_bytes("db/pages") else panic("init made the page file")
+}
+
+// What's in the database's three files.
+fn files_of(folder: Str) -> List<List<u8>?> {
+  ["pages", "redo", "redo.draft"].map(name => read_file_bytes("{folder}/{name}"))
+}
+
+const bad_form = "expected `add A B`, `remove A B`, `join M T`, `leave M T` or `merge FROM INTO`"
+
+const cut_short = "it doesn't end with a newline, so the batch may have been cut short"
+
+const not_repeatable =
+  "this merge makes the batch unsafe to send again after a cut, so send it alone"
+
+// These queries print a database's state, without its members and with them.
+const graph_state: List<Text> = ["top db --min 1", "neighbors db 1", "verify db"]
+
+const whole_state: List<Text> =
+  graph_state + ["threshold db", "topics db 7", "members db 4", "why db 1 3"]
 
 test "edits print their promotions and demotions, and queries see them" with scenarios {
   with_path(() => {
@@ -52,9 +120,8 @@ test "a command that's repeated changes nothing" with scenarios {
 }
 
 test "an empty database, and the lowest and highest ids" with scenarios {
-  scenarios.run(main, autostart: false, () => {
+  with_empty(() => {
     last = Int.max_value()
-    prints("init db", "created\n")
     prints("top db", "")
     prints("neighbors db 0", "")
     prints("add db {last} 0", "linked {last} and 0\n0: 0 -> 1\n{last}: 0 -> 1\n")
@@ -73,8 +140,7 @@ test "bad requests are refused" with scenarios {
 }
 
 test "joins and leaves print their links, and each number's whole move" with scenarios {
-  scenarios.run(main, autostart: false, () => {
-    prints("init db", "created\n")
+  with_empty(() => {
     prints("join db 7 10", "member 7 joined 10\n")
     prints("core db 10", "10 0\n")
     prints("top db", "")
@@ -154,8 +220,8 @@ test "a database that nobody has joined stays as older builds can use it" with s
 
 test "the first member or new threshold gives a format that older builds refuse" with scenarios {
   with_path(() => {
-    expect run_command(each("join db 7 9", "threshold db 2")).exit_code == 0
-    bytes = read_file_bytes("db/pages") else panic("init made the page file")
+    runs(each("join db 7 9", "threshold db 2"))
+    bytes = page_file()
     expect page.decode(0, bytes[..4096]) is some(header) and header[0] == 0x03_74_69_6e_6b
     prints("verify db", "ok: 4 topics, 3 links, highest number 1, 8 pages\n")
   })
@@ -192,14 +258,8 @@ test "a batch is applied in order, from a file or standard input" with scenarios
   with_path(() => {
     batch = "# A triangle\nadd 1 3\r\n\nadd 3 1\nadd 4 5\nremove 4 5\nremove 3 4\n"
     write_file("edits", batch)
-    outcome = if each(true, false) {
-      run_command("apply db edits")
-    } else {
-      run_command("apply db", input: batch)
-    }
-
-    stdout = "2 added, 2 removed, 1 unchanged\n4 promoted, 2 demoted, 6 searched\n"
-    expect outcome == CommandResult { stdout }
+    totals = "2 added, 2 removed, 1 unchanged\n4 promoted, 2 demoted, 6 searched\n"
+    if each(true, false) { prints("apply db edits", totals) } else { applies(batch, totals) }
     prints("top db --min 1", "1 2\n2 2\n3 2\n")
   })
 }
@@ -223,13 +283,13 @@ test "joins and leaves in a batch count each link that comes or goes" with scena
 }
 
 test "a batch, single edits and two thresholds work on the same memberships" with scenarios {
-  scenarios.run(main, autostart: false, () => {
-    prints("init db", "created\n")
+  with_empty(() => {
     prints("threshold db 2", "threshold 2: 0 linked, 0 unlinked\n")
-    input = "join 7 1\njoin 7 2\njoin 7 3\njoin 8 1\njoin 8 2\njoin 7 1\nleave 9 1\nremove 1 2\n"
-    stdout = "1 added, 0 removed, 1 unchanged\n2 promoted, 0 demoted, 2 searched\n"
-      + "5 joined, 0 left, 2 unchanged\n"
-    expect run_command("apply db", input: input) == CommandResult { stdout }
+    applies(
+      "join 7 1\njoin 7 2\njoin 7 3\njoin 8 1\njoin 8 2\njoin 7 1\nleave 9 1\nremove 1 2\n",
+      "1 added, 0 removed, 1 unchanged\n2 promoted, 0 demoted, 2 searched\n"
+        + "5 joined, 0 left, 2 unchanged\n",
+    )
     prints(
       "join db 8 3",
       "member 8 joined 3\nlinked 1 and 3\nlinked 2 and 3\n1: 1 -> 2\n2: 1 -> 2\n3: 0 -> 2\n",
@@ -238,25 +298,6 @@ test "a batch, single edits and two thresholds work on the same memberships" wit
     prints("leave db 7 3", "member 7 left 3\nunlinked 2 and 3\n1: 2 -> 1\n2: 2 -> 1\n3: 2 -> 1\n")
     prints("why db 1 3", "linked, 1 shared, by hand\n")
     prints("threshold db 1", "threshold 1: 1 linked, 0 unlinked\n")
-  })
-}
-
-fn applies(batch: Str, stdout: Str) {
-  expect run_command("apply db", input: batch) == CommandResult { stdout }
-}
-
-// Topic 1 has the members 7, 9, 10 and 11, and a hand link to 6. The threshold is 2.
-fn with_duplicate(scene: fn()) {
-  scenarios.run(main, autostart: false, () => {
-    prints("init db", "created\n")
-    prints("threshold db 2", "threshold 2: 0 linked, 0 unlinked\n")
-    applies(
-      "join 7 1\njoin 7 3\njoin 8 2\njoin 8 3\njoin 9 1\njoin 9 4\njoin 10 1\njoin 10 4\n"
-        + "join 11 1\njoin 11 2\njoin 11 5\nadd 1 6\nadd 3 4\n",
-      "3 added, 0 removed, 0 unchanged\n4 promoted, 0 demoted, 4 searched\n"
-        + "11 joined, 0 left, 0 unchanged\n",
-    )
-    scene()
   })
 }
 
@@ -279,7 +320,7 @@ test "a merge moves the members, and leaves the hand links" with scenarios {
 
 test "a merge sorts its links, and doesn't list a number that falls and comes back" with scenarios {
   with_path(() => {
-    expect run_command("apply db", input: "join 7 5\njoin 7 9\njoin 8 5\njoin 8 0\n").exit_code == 0
+    loads("join 7 5\njoin 7 9\njoin 8 5\njoin 8 0\n")
     prints(
       "merge db 5 6",
       "merged 5 into 6: 2 moved, 0 there already\nunlinked 0 and 5\nunlinked 5 and 9\n"
@@ -301,8 +342,6 @@ test "bad merges are refused" with scenarios {
   })
 }
 
-const bad_form = "expected `add A B`, `remove A B`, `join M T`, `leave M T` or `merge FROM INTO`"
-
 test "a batch with a bad line changes nothing" with scenarios {
   with_path(() => {
     write_file("edits", "add 1 3\n\nadd 1\n")
@@ -312,21 +351,14 @@ test "a batch with a bad line changes nothing" with scenarios {
   })
 }
 
-const cut_short = "it doesn't end with a newline, so the batch may have been cut short"
-
-fn refuses_batch(batch: [u8], message: Str) {
-  expect run_command("apply db", input: batch)
-    == CommandResult { exit_code: 2, stderr: "knit: {message}\n" }
-}
-
 test "a batch that was cut off in the middle of a line is refused" with scenarios {
-  scenarios.run(main, autostart: false, () => {
-    prints("init db", "created\n")
+  with_empty(() => {
     refuses_batch("add 1 2\nadd 12 3", "line 2: {cut_short}")
 
-    stdout = "3 added, 0 removed, 0 unchanged\n5 promoted, 0 demoted, 5 searched\n"
-    expect run_command("apply db", input: "add 1 2\r\nadd 12 34\r\nadd 12 3\r\n")
-      == CommandResult { stdout }
+    applies(
+      "add 1 2\r\nadd 12 34\r\nadd 12 3\r\n",
+      "3 added, 0 removed, 0 unchanged\n5 promoted, 0 demoted, 5 searched\n",
+    )
 
     write_file("edits", "remove 1 2\n\nremove 12 3")
     refuses("apply db edits", 2, "line 3: {cut_short}")
@@ -339,7 +371,7 @@ test "a batch that was cut off in the middle of a line is refused" with scenario
 
 test "a merge in a batch moves those who have joined by then" with scenarios {
   with_duplicate(() => {
-    expect run_command("merge db 1 2").exit_code == 0
+    runs("merge db 1 2")
     refuses_batch("join 12 5\nmerge 4 4\n", "line 2: a topic can't be merged into itself")
     applies(
       "join 12 4\njoin 7 4\nmerge 4 3\nleave 9 3\n",
@@ -355,9 +387,6 @@ test "a merge in a batch moves those who have joined by then" with scenarios {
     )
   })
 }
-
-const not_repeatable =
-  "this merge makes the batch unsafe to send again after a cut, so send it alone"
 
 test "a batch that would end differently if it were sent again is refused" with scenarios {
   with_duplicate(() => {
@@ -376,8 +405,7 @@ test "a batch that would end differently if it were sent again is refused" with 
 }
 
 test "a triangle that a member closes outlasts a remove and a refused merge" with scenarios {
-  scenarios.run(main, autostart: false, () => {
-    prints("init db", "created\n")
+  with_empty(() => {
     applies(
       "\u{feff}# A path, which member 7 closes into a triangle\n"
         + "add 1 2\nadd 2 3\nadd 3 4\njoin 7 1\njoin 7 3\njoin 8 4\n",
@@ -405,7 +433,7 @@ test "lines like those are taken where a second run would change nothing" with s
       ("merge 1 2\nmerge 2 1\n", ""),
     )
     for _ in 0..2 {
-      expect run_command("apply db", input: batch).exit_code == 0
+      loads(batch)
       prints("members db 2", members)
     }
   })
@@ -458,14 +486,13 @@ fn expect_stored(site: Site) {
 
 test "wherever a batch is cut, only its whole lines count, and it can be run again" (lines: Lines)
     with scenarios {
-  scenarios.run(main, autostart: false, () => {
+  with_empty(() => {
     var model = Site.new(topics.size)
     for (a, b) in [(0, 1), (0, 2), (1, 2)] { model.by_hand.set(a, b, true) }
     for topic in [2, 3] { model.set_member(7, topic, true) }
-    prints("init db", "created\n")
     start = "add 1 2\nadd 1 12\nadd 2 12\njoin 7 12\njoin 7 21\n"
-    expect run_command("apply db", input: start).exit_code == 0
-    pages = read_file_bytes("db/pages") else panic("init made the page file")
+    loads(start)
+    pages = page_file()
 
     // For each cut that falls between lines, this has the links that the lines before it leave.
     var batch = "", between_lines = Map.of_pairs([(0, model)])
@@ -481,9 +508,9 @@ test "wherever a batch is cut, only its whole lines count, and it can be run aga
       write_file("cut", batch[..size])
       if between_lines.get(size) is some(so_far) {
         line_number += 1
-        expect run_command("apply db", input: batch[..size]).exit_code == 0
+        loads(batch[..size])
         expect_stored(so_far)
-        expect run_command("apply db whole").exit_code == 0
+        runs("apply db whole")
         expect_stored(model)
       } else {
         refuses_batch(batch[..size], "line {line_number}: {cut_short}")
@@ -513,11 +540,10 @@ fn expected_changes(before: Site, after: Site) -> Text {
 
 test "random joins and leaves print what the model says" with scenarios {
   var rng = random.new(each(1..=2)), site = Site.new(topics.size)
-  scenarios.run(main, autostart: false, () => {
-    prints("init db", "created\n")
+  with_empty(() => {
     for threshold in [1, 2, 1] {
       site.threshold = threshold
-      expect run_command("threshold db {threshold}").exit_code == 0
+      runs("threshold db {threshold}")
       for _ in 0..30 {
         (member, index, before) = (rng.below(3), rng.below(topics.size), site)
         is_in = not site.members[index].has(member)
@@ -537,9 +563,8 @@ test "random joins and leaves print what the model says" with scenarios {
 test "random merges print what the model says" with scenarios {
   var rng = random.new(1), site = Site.new(topics.size)
   site.threshold = each(1, 2)
-  scenarios.run(main, autostart: false, () => {
-    prints("init db", "created\n")
-    expect run_command("threshold db {site.threshold}").exit_code == 0
+  with_empty(() => {
+    runs("threshold db {site.threshold}")
     for _ in 0..25 {
       var joins = ""
       for _ in 0..4 {
@@ -548,7 +573,7 @@ test "random merges print what the model says" with scenarios {
         joins.add("join {member} {topics[index]}\n")
       }
 
-      expect run_command("apply db", input: joins).exit_code == 0
+      loads(joins)
       (from, into) = random_pair(edit rng, topics.size)
       before = site
       site.merge(from, into)
@@ -592,13 +617,12 @@ fn random_line(edit rng: random.Rng, edit site: Site) -> (Text, Text) {
 fn with_random_sites(scene: fn(edit random.Rng, Site, [u8])) {
   var rng = random.new(1), site = Site.new(topics.size)
   site.threshold = each(1, 2)
-  scenarios.run(main, autostart: false, () => {
-    prints("init db", "created\n")
-    expect run_command("threshold db {site.threshold}").exit_code == 0
+  with_empty(() => {
+    runs("threshold db {site.threshold}")
     for _ in 0..30 {
       lines = List.filled_by(6, _ => random_line(edit rng, edit site).1)
-      expect run_command("apply db", input: lines.join("")).exit_code == 0
-      pages = read_file_bytes("db/pages") else panic("init made the page file")
+      loads(lines.join(""))
+      pages = page_file()
       scene(edit rng, site, pages)
       write_file("db/pages", pages)
     }
@@ -635,9 +659,8 @@ test "a merge line counts the links and memberships of its leaves and joins" wit
 }
 
 test "a merge line doesn't count a number that moves and comes back" with scenarios {
-  scenarios.run(main, autostart: false, () => {
-    prints("init db", "created\n")
-    expect run_command("apply db", input: "join 5 1\njoin 5 3\n").exit_code == 0
+  with_empty(() => {
+    loads("join 5 1\njoin 5 3\n")
     applies(
       "merge 1 2\n",
       "1 added, 1 removed, 0 unchanged\n1 promoted, 1 demoted, 2 searched\n"
@@ -660,10 +683,12 @@ test "a merge line counts each number by how far it ends from where it began" wi
   })
 }
 
-test "merges and a threshold, beside a ladder and three pairs" with scenarios {
-  scenarios.run(main, autostart: false, () => {
-    prints("init db", "created\n")
+test "a merge hands FROM's links and number to INTO, and its neighbors keep theirs" with scenarios {
+  with_empty(() => {
     prints("threshold db 2", "threshold 2: 0 linked, 0 unlinked\n")
+
+    // At a threshold of 1, topic 1 is linked to both ends of a ladder's missing rung, and topic 10
+    // to one of each of three pairs.
     applies(
       "add 100 102\nadd 101 103\nadd 102 104\nadd 103 105\nadd 102 103\nadd 104 100\n"
         + "add 105 101\nadd 104 105\njoin 1 100\njoin 1 1\njoin 2 101\njoin 2 1\njoin 3 1\n"
@@ -685,6 +710,8 @@ test "merges and a threshold, beside a ladder and three pairs" with scenarios {
         + "unlinked 10 and 20\nunlinked 10 and 22\nunlinked 10 and 24\n"
         + "linked 11 and 20\nlinked 11 and 22\nlinked 11 and 24\n10: 1 -> 0\n11: 0 -> 1\n",
     )
+
+    // Here FROM's one link is a hand link, so the merge changes no link and no number.
     applies(
       "add 30 31\njoin 7 30\njoin 8 30\njoin 8 31\nmerge 30 31\n",
       "1 added, 0 removed, 0 unchanged\n2 promoted, 0 demoted, 2 searched\n"
@@ -724,7 +751,7 @@ test "a byte-order mark is skipped at the start of a batch, but isn't a whole li
   with_path(() => {
     refuses_batch("\u{feff}", "line 1: {cut_short}")
     refuses_batch("\n\u{feff}add 1 3\n", "line 2: {bad_form}")
-    expect run_command("apply db", input: "\u{feff}add 1 3\n").exit_code == 0
+    loads("\u{feff}add 1 3\n")
     prints("top db", "1 2\n2 2\n3 2\n")
   })
 }
@@ -768,7 +795,7 @@ test "verify passes a sound database, and names a damaged page" with scenarios {
   with_path(() => {
     prints("verify db", "ok: 4 topics, 3 links, highest number 1, 4 pages\n")
     number = each(0..4)
-    var bytes = read_file_bytes("db/pages") else panic("init made the page file")
+    var bytes = page_file()
     bytes[number * 4096 + 40] ^= 1
     write_file("db/pages", bytes)
 
@@ -777,15 +804,15 @@ test "verify passes a sound database, and names a damaged page" with scenarios {
       refuses(arguments, 3, "the database is damaged: page {number} is unreadable")
     }
 
-    expect read_file_bytes("db/pages") == bytes
+    expect page_file() == bytes
   })
 }
 
 test "a page whose write was lost is reported, and isn't used for an answer" with scenarios {
   with_path(() => {
-    before = read_file_bytes("db/pages") else panic("init made the page file")
-    expect run_command("add db 1 3").exit_code == 0
-    var bytes = read_file_bytes("db/pages") else panic("init made the page file")
+    before = page_file()
+    runs("add db 1 3")
+    var bytes = page_file()
     (number, query) = each((1, "neighbors db 1"), (2, "core db 1"), (3, "top db"))
     start = number * 4096
     bytes[start..start + 4096].copy_from(before[start..start + 4096])
@@ -796,26 +823,24 @@ test "a page whose write was lost is reported, and isn't used for an answer" wit
       refuses(arguments, 3, "the database is damaged: {problem}")
     }
 
-    expect read_file_bytes("db/pages") == bytes
+    expect page_file() == bytes
   })
 }
 
-const state: List<Text> = ["top db --min 1", "neighbors db 1", "verify db"]
-
-// These try a kill, a power loss and a failing disk at each file operation, and in the recovery.
+// Tries a kill, a power loss and a failing disk at each file operation, and in the recovery.
 // A draft that a crash leaves behind is no part of the state.
-fn check_crashes(arguments: Str, input: Str = "") {
+fn check_crashes(arguments: Str, state: [Text], input: Str = "") {
   check_all_or_nothing(arguments, input, reads: state, ignored_files: ["db/redo.draft"])
 }
 
 test "whatever fails, a link is saved with all its promotions or not at all" with scenarios {
-  with_path(() => check_crashes("add db 1 4"))
+  with_path(() => check_crashes("add db 1 4", graph_state))
 }
 
 test "whatever fails, a link is removed with all its demotions or not at all" with scenarios {
   with_path(() => {
-    expect run_command("add db 1 4").exit_code == 0
-    check_crashes("remove db 1 2")
+    runs("add db 1 4")
+    check_crashes("remove db 1 2", graph_state)
   })
 }
 
@@ -824,63 +849,46 @@ test "whatever fails, a batch that outgrows the cache and the file is all or not
   // A leaf holds 101 standings, so the batch splits the root of their tree.
   star = List.filled_by(97, i => "add 1 {i + 10}\n").join("")
   with_path(() => {
-    expect run_command("apply db", input: star).exit_code == 0
-    check_crashes("--cache-pages 3 apply db", "add 4 5\nadd 5 1\n")
-  })
-}
-
-const roster_state: List<Text> = ["threshold db", "topics db 7", "members db 4", "why db 1 3"]
-
-fn check_roster_crashes(arguments: Str, input: Str = "") {
-  check_all_or_nothing(arguments, input, reads: state + roster_state, ignored_files: [
-    "db/redo.draft",
-  ])
-}
-
-// Member 7 is in 1 and 3, which links them.
-fn with_member(scene: fn()) {
-  with_path(() => {
-    expect run_command("apply db", input: "join 7 1\njoin 7 3\n").exit_code == 0
-    scene()
+    loads(star)
+    check_crashes("--cache-pages 3 apply db", graph_state, "add 4 5\nadd 5 1\n")
   })
 }
 
 test "whatever fails, a join is saved with all its links and numbers or not at all" with scenarios {
-  with_member(() => check_roster_crashes("join db 7 4"))
+  with_member(() => check_crashes("join db 7 4", whole_state))
 }
 
 test "whatever fails, a leave is saved with all its links and numbers or not at all"
     with scenarios {
-  with_member(() => check_roster_crashes("leave db 7 1"))
+  with_member(() => check_crashes("leave db 7 1", whole_state))
 }
 
 test "whatever fails, a threshold is saved with all its links and numbers or not at all"
     with scenarios {
-  with_member(() => check_roster_crashes("threshold db 2"))
+  with_member(() => check_crashes("threshold db 2", whole_state))
 }
 
 test "whatever fails, a merge is saved with all its links and numbers or not at all"
     with scenarios {
   with_member(() => {
     // Member 7 moves, which breaks one link and makes another, and member 8 is in both topics.
-    expect run_command("apply db", input: "join 8 3\njoin 8 4\n").exit_code == 0
-    check_roster_crashes("--cache-pages 6 merge db 3 4")
+    loads("join 8 3\njoin 8 4\n")
+    check_crashes("--cache-pages 6 merge db 3 4", whole_state)
   })
 }
 
 test "whatever fails, the first members come with the new format or not at all" with scenarios {
-  with_path(() => check_roster_crashes("--cache-pages 6 apply db", "join 7 1\njoin 7 3\n"))
+  with_path(() => check_crashes("--cache-pages 6 apply db", whole_state, "join 7 1\njoin 7 3\n"))
 }
 
 test "whatever fails, init makes a whole database or none" with scenarios {
-  scenarios.run(main, autostart: false, () => check_crashes("init db"))
+  with_machine(() => check_crashes("init db", graph_state))
 }
 
 const may_be_saved = "the edit may have been saved"
 
 test "a merge whose second sync fails says that it may have been saved" with scenarios {
-  scenarios.run(main, autostart: false, () => {
-    prints("init db", "created\n")
+  with_empty(() => {
     prints("join db 5 1", "member 5 joined 1\n")
     main_host().edit_disk((edit disk) => disk.syncs_before_failure = 1)
     refuses("merge db 1 2", 1, "\"db\": the system reported an error, and {may_be_saved}")
@@ -901,7 +909,7 @@ test "whichever call fails, an edit that doesn't say it may have been saved has 
   )
   with_member(() => {
     write_file("edits", "add 4 5\nmerge 1 2\n")
-    pages = read_file_bytes("db/pages") else panic("init made the page file")
+    pages = page_file()
 
     var calls = 0, warnings = 0, has_failed = true
     while has_failed {
@@ -939,7 +947,7 @@ test "two commands at once act as if one ran after the other" (
 ) with scenarios {
   with_path(() => {
     write_file("edits", "add 1 3\nremove 3 4\n")
-    check_concurrent(first.arguments, second.arguments, reads: state)
+    check_concurrent(first.arguments, second.arguments, reads: graph_state)
   })
 }
 
@@ -956,9 +964,7 @@ test "two commands on the same members act as if one ran after the other" (
   first: OnRoster,
   second: OnRoster,
 ) with scenarios {
-  with_member(
-    () => check_concurrent(first.arguments, second.arguments, reads: state + roster_state)
-  )
+  with_member(() => check_concurrent(first.arguments, second.arguments, reads: whole_state))
 }
 
 test "three first joins at once lose no link" with scenarios {
@@ -981,7 +987,7 @@ test "merges and a join at once lose no member" with scenarios {
     was_moved =
       [": 2 moved", ": 1 moved, 1 there"].any(counts => outcomes[0].stdout.contains(counts))
     prints("topics db 8", if was_moved { "4\n" } else { "1\n" })
-    expect run_command("verify db").exit_code == 0
+    runs("verify db")
   })
 }
 
@@ -1000,16 +1006,11 @@ fn move_folder(from: Path, to: Path) {
   })
 }
 
-// What's in the database's three files.
-fn files_of(folder: Str) -> List<List<u8>?> {
-  ["pages", "redo", "redo.draft"].map(name => read_file_bytes("{folder}/{name}"))
-}
-
 test "whenever a database is swapped for another, a command works on just one of them"
     with scenarios {
   with_path(() => {
     // The other has the same links, and a draft that a crash left.
-    write_file("other/pages", read_file_bytes("db/pages") else panic("init made the page file"))
+    write_file("other/pages", page_file())
     write_file("other/redo.draft", "unfinished")
     (first, second) = (files_of("db"), files_of("other"))
     operation = each(1..=60)
@@ -1061,10 +1062,10 @@ test "an edit that waits for a database follows it, if it's swapped during the w
 
 test "a commit that only reached the end of the page file is reported" with scenarios {
   with_path(() => {
-    before = read_file_bytes("db/pages") else panic("init made the page file")
+    before = page_file()
     star = List.filled_by(200, i => "add 1 {i + 10}\n").join("")
-    expect run_command("apply db", input: star).exit_code == 0
-    after = read_file_bytes("db/pages") else panic("init made the page file")
+    loads(star)
+    after = page_file()
     write_file("db/pages", before + after[before.size..])
 
     for arguments in ["verify db", "core db 10", "add db 1 3"] {
@@ -1074,14 +1075,14 @@ test "a commit that only reached the end of the page file is reported" with scen
 }
 
 test "init doesn't take somebody's file named pages for a database" with scenarios {
-  scenarios.run(main, autostart: false, () => {
+  with_machine(() => {
     write_file("site/pages", "home\nabout\n")
     refuses("init site", 3, "the database is damaged: the page file ends before page 0")
   })
 }
 
 test "no command succeeds, or changes a file, where pages isn't a page file" with scenarios {
-  scenarios.run(main, autostart: false, () => {
+  with_machine(() => {
     unknown_format = page.encode(0, page.blank()).list()
     write_file("db/pages", each(List<u8>(), List.filled(8192, u8('x')), unknown_format))
     write_file("db/redo.draft", "somebody's notes")
