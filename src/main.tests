@@ -1,19 +1,14 @@
 // These tests run the real main on a simulated machine.
 import random
-import sim
-import tasks
-import server/scenarios {
-  CommandResult, check_all_or_nothing, check_concurrent, main_host, read_file_bytes, remove_file,
-  run_command, start_command, write_file,
-}
+import server/scenarios { CommandResult, read_file_bytes, run_command, start_command, write_file }
 import ./fixtures { random_pair }
 import ./model { Site, differences }
 import ./page
 
-fn with_machine(scene: fn()) { scenarios.run(main, autostart: false, scene) }
+pub fn with_machine(scene: fn()) { scenarios.run(main, autostart: false, scene) }
 
 // Runs a test's commands on the new database "db".
-fn with_empty(scene: fn()) {
+pub fn with_empty(scene: fn()) {
   with_machine(() => {
     prints("init db", "created\n")
     scene()
@@ -21,7 +16,7 @@ fn with_empty(scene: fn()) {
 }
 
 // The database has the path 1, 2, 3, 4.
-fn with_path(scene: fn()) {
+pub fn with_path(scene: fn()) {
   with_empty(() => {
     prints("add db 1 2", "linked 1 and 2\n1: 0 -> 1\n2: 0 -> 1\n")
     prints("add db 2 3", "linked 2 and 3\n3: 0 -> 1\n")
@@ -31,7 +26,7 @@ fn with_path(scene: fn()) {
 }
 
 // Beside that path, member 7 is in 1 and 3, which links them.
-fn with_member(scene: fn()) {
+pub fn with_member(scene: fn()) {
   with_path(() => {
     loads("join 7 1\njoin 7 3\n")
     scene()
@@ -39,7 +34,7 @@ fn with_member(scene: fn()) {
 }
 
 // Topic 1 has the members 7, 9, 10 and 11, and a hand link to 6. The threshold is 2.
-fn with_duplicate(scene: fn()) {
+pub fn with_duplicate(scene: fn()) {
   with_empty(() => {
     prints("threshold db 2", "threshold 2: 0 linked, 0 unlinked\n")
     applies(
@@ -53,46 +48,49 @@ fn with_duplicate(scene: fn()) {
 }
 
 // Expects a command to succeed, whatever it prints.
-fn runs(arguments: Str) { expect run_command(arguments).exit_code == 0 }
+pub fn runs(arguments: Str) { expect run_command(arguments).exit_code == 0 }
 
-fn prints(arguments: Str, stdout: Str) { expect run_command(arguments) == CommandResult { stdout } }
+pub fn prints(arguments: Str, stdout: Str) {
+  expect run_command(arguments) == CommandResult { stdout }
+}
 
-fn refuses(arguments: Str, exit_code: Int, message: Str) {
+pub fn refuses(arguments: Str, exit_code: Int, message: Str) {
   expect run_command(arguments) == CommandResult { exit_code, stderr: "knit: {message}\n" }
 }
 
 // The next three are like those, for a batch in standard input.
-fn loads(batch: [u8]) { expect run_command("apply db", input: batch).exit_code == 0 }
+pub fn loads(batch: [u8]) { expect run_command("apply db", input: batch).exit_code == 0 }
 
-fn applies(batch: Str, stdout: Str) {
+pub fn applies(batch: Str, stdout: Str) {
   expect run_command("apply db", input: batch) == CommandResult { stdout }
 }
 
-fn refuses_batch(batch: [u8], message: Str) {
+pub fn refuses_batch(batch: [u8], message: Str) {
   expect run_command("apply db", input: batch)
     == CommandResult { exit_code: 2, stderr: "knit: {message}\n" }
 }
 
-fn page_file() -> List<u8> {
+pub fn page_file() -> List<u8> {
   read_file_bytes("db/pages") else panic("init made the page file")
 }
 
 // What's in the database's three files.
-fn files_of(folder: Str) -> List<List<u8>?> {
+pub fn files_of(folder: Str) -> List<List<u8>?> {
   ["pages", "redo", "redo.draft"].map(name => read_file_bytes("{folder}/{name}"))
 }
 
-const bad_form = "expected `add A B`, `remove A B`, `join M T`, `leave M T` or `merge FROM INTO`"
+pub const bad_form =
+  "expected `add A B`, `remove A B`, `join M T`, `leave M T` or `merge FROM INTO`"
 
-const cut_short = "it doesn't end with a newline, so the batch may have been cut short"
+pub const cut_short = "it doesn't end with a newline, so the batch may have been cut short"
 
-const not_repeatable =
+pub const not_repeatable =
   "this merge makes the batch unsafe to send again after a cut, so send it alone"
 
 // These queries print a database's state, without its members and with them.
-const graph_state: List<Text> = ["top db --min 1", "neighbors db 1", "verify db"]
+pub const graph_state: List<Text> = ["top db --min 1", "neighbors db 1", "verify db"]
 
-const whole_state: List<Text> =
+pub const whole_state: List<Text> =
   graph_state + ["threshold db", "topics db 7", "members db 4", "why db 1 3"]
 
 test "edits print their promotions and demotions, and queries see them" with scenarios {
@@ -788,309 +786,5 @@ test "a batch that waits for its input holds nobody up" with scenarios {
     process.close_input()
     expect process.wait_for_exit(1m) == 0
     prints("top db", "1 2\n2 2\n3 2\n")
-  })
-}
-
-test "verify passes a sound database, and names a damaged page" with scenarios {
-  with_path(() => {
-    prints("verify db", "ok: 4 topics, 3 links, highest number 1, 4 pages\n")
-    number = each(0..4)
-    var bytes = page_file()
-    bytes[number * 4096 + 40] ^= 1
-    write_file("db/pages", bytes)
-
-    // This edit needs every page, and mustn't touch a file that it finds damaged.
-    for arguments in ["verify db", "add db 1 3"] {
-      refuses(arguments, 3, "the database is damaged: page {number} is unreadable")
-    }
-
-    expect page_file() == bytes
-  })
-}
-
-test "a page whose write was lost is reported, and isn't used for an answer" with scenarios {
-  with_path(() => {
-    before = page_file()
-    runs("add db 1 3")
-    var bytes = page_file()
-    (number, query) = each((1, "neighbors db 1"), (2, "core db 1"), (3, "top db"))
-    start = number * 4096
-    bytes[start..start + 4096].copy_from(before[start..start + 4096])
-    write_file("db/pages", bytes)
-
-    problem = "page {number} isn't from the same commit as the header"
-    for arguments in [query, "remove db 1 2", "verify db"] {
-      refuses(arguments, 3, "the database is damaged: {problem}")
-    }
-
-    expect page_file() == bytes
-  })
-}
-
-// Tries a kill, a power loss and a failing disk at each file operation, and in the recovery.
-// A draft that a crash leaves behind is no part of the state.
-fn check_crashes(arguments: Str, state: [Text], input: Str = "") {
-  check_all_or_nothing(arguments, input, reads: state, ignored_files: ["db/redo.draft"])
-}
-
-test "whatever fails, a link is saved with all its promotions or not at all" with scenarios {
-  with_path(() => check_crashes("add db 1 4", graph_state))
-}
-
-test "whatever fails, a link is removed with all its demotions or not at all" with scenarios {
-  with_path(() => {
-    runs("add db 1 4")
-    check_crashes("remove db 1 2", graph_state)
-  })
-}
-
-test "whatever fails, a batch that outgrows the cache and the file is all or nothing"
-    with scenarios {
-  // A leaf holds 101 standings, so the batch splits the root of their tree.
-  star = List.filled_by(97, i => "add 1 {i + 10}\n").join("")
-  with_path(() => {
-    loads(star)
-    check_crashes("--cache-pages 3 apply db", graph_state, "add 4 5\nadd 5 1\n")
-  })
-}
-
-test "whatever fails, a join is saved with all its links and numbers or not at all" with scenarios {
-  with_member(() => check_crashes("join db 7 4", whole_state))
-}
-
-test "whatever fails, a leave is saved with all its links and numbers or not at all"
-    with scenarios {
-  with_member(() => check_crashes("leave db 7 1", whole_state))
-}
-
-test "whatever fails, a threshold is saved with all its links and numbers or not at all"
-    with scenarios {
-  with_member(() => check_crashes("threshold db 2", whole_state))
-}
-
-test "whatever fails, a merge is saved with all its links and numbers or not at all"
-    with scenarios {
-  with_member(() => {
-    // Member 7 moves, which breaks one link and makes another, and member 8 is in both topics.
-    loads("join 8 3\njoin 8 4\n")
-    check_crashes("--cache-pages 6 merge db 3 4", whole_state)
-  })
-}
-
-test "whatever fails, the first members come with the new format or not at all" with scenarios {
-  with_path(() => check_crashes("--cache-pages 6 apply db", whole_state, "join 7 1\njoin 7 3\n"))
-}
-
-test "whatever fails, init makes a whole database or none" with scenarios {
-  with_machine(() => check_crashes("init db", graph_state))
-}
-
-const may_be_saved = "the edit may have been saved"
-
-test "a merge whose second sync fails says that it may have been saved" with scenarios {
-  with_empty(() => {
-    prints("join db 5 1", "member 5 joined 1\n")
-    main_host().edit_disk((edit disk) => disk.syncs_before_failure = 1)
-    refuses("merge db 1 2", 1, "\"db\": the system reported an error, and {may_be_saved}")
-    prints("topics db 5", "2\n")
-  })
-}
-
-test "whichever call fails, an edit that doesn't say it may have been saved has saved nothing"
-    with scenarios {
-  arguments = each(
-    "add db 1 4",
-    "remove db 1 2",
-    "join db 7 4",
-    "leave db 7 1",
-    "merge db 3 4",
-    "threshold db 2",
-    "--cache-pages 3 apply db edits",
-  )
-  with_member(() => {
-    write_file("edits", "add 4 5\nmerge 1 2\n")
-    pages = page_file()
-
-    var calls = 0, warnings = 0, has_failed = true
-    while has_failed {
-      write_file("db/pages", pages)
-      if read_file_bytes("db/redo") is not none { remove_file("db/redo") }
-      main_host().edit_disk((edit disk) => disk.failing_calls = [calls])
-      outcome = run_command(arguments)
-      main_host().edit_disk((edit disk) => has_failed = disk.failing_calls.is_empty())
-      if outcome.stderr.contains(may_be_saved) {
-        expect outcome.exit_code == 1
-        warnings += 1
-      } else if outcome.exit_code != 0 {
-        expect outcome.exit_code == 1 and files_of("db")[..2] == [pages, none]
-      }
-
-      calls += 1
-    }
-
-    expect warnings > 0
-  })
-}
-
-table Concurrent | arguments: Str {
-  init           | "init db"
-  add            | "add db 1 4"
-  remove         | "remove db 2 3"
-  apply          | "apply db edits"
-  top            | "top db --min 1"
-  verify         | "verify db"
-}
-
-test "two commands at once act as if one ran after the other" (
-  first: Concurrent,
-  second: Concurrent,
-) with scenarios {
-  with_path(() => {
-    write_file("edits", "add 1 3\nremove 3 4\n")
-    check_concurrent(first.arguments, second.arguments, reads: graph_state)
-  })
-}
-
-table OnRoster | arguments: Str {
-  join         | "join db 7 4"
-  leave        | "leave db 7 1"
-  add          | "add db 1 3"
-  merge        | "merge db 1 4"
-  threshold    | "threshold db 2"
-  why          | "why db 1 3"
-}
-
-test "two commands on the same members act as if one ran after the other" (
-  first: OnRoster,
-  second: OnRoster,
-) with scenarios {
-  with_member(() => check_concurrent(first.arguments, second.arguments, reads: whole_state))
-}
-
-test "three first joins at once lose no link" with scenarios {
-  with_path(() => {
-    outcomes = simulate(only: [], () => tasks.map_index(3, i => run_command("join db 7 {i + 5}")))
-    expect outcomes.all(outcome => outcome.exit_code == 0)
-    prints("top db", "5 2\n6 2\n7 2\n")
-    prints("verify db", "ok: 7 topics, 6 links, highest number 2, 8 pages\n")
-  })
-}
-
-test "merges and a join at once lose no member" with scenarios {
-  with_member(() => {
-    commands = ["merge db 1 4", "join db 8 1", "merge db 3 4"]
-    outcomes = simulate(only: [], () => tasks.map_index(3, i => run_command(commands[i])))
-    expect outcomes.all(outcome => outcome.exit_code == 0)
-    prints("topics db 7", "4\n")
-
-    // The first merge's counts say whether member 8 came in time to be moved.
-    was_moved =
-      [": 2 moved", ": 1 moved, 1 there"].any(counts => outcomes[0].stdout.contains(counts))
-    prints("topics db 8", if was_moved { "4\n" } else { "1\n" })
-    runs("verify db")
-  })
-}
-
-test "three writers at once lose nothing" with scenarios {
-  with_path(() => {
-    commands = ["add db 1 3", "add db 1 4", "add db 2 4"]
-    outcomes = simulate(only: [], () => tasks.map_index(3, i => run_command(commands[i])))
-    expect outcomes.all(outcome => outcome.exit_code == 0)
-    prints("top db", "1 3\n2 3\n3 3\n4 3\n")
-  })
-}
-
-fn move_folder(from: Path, to: Path) {
-  main_host().edit_disk((edit disk) => with Fs = edit disk {
-    expect Fs.rename(:path(from), :path(to)) is :done
-  })
-}
-
-test "whenever a database is swapped for another, a command works on just one of them"
-    with scenarios {
-  with_path(() => {
-    // The other has the same links, and a draft that a crash left.
-    write_file("other/pages", page_file())
-    write_file("other/redo.draft", "unfinished")
-    (first, second) = (files_of("db"), files_of("other"))
-    operation = each(1..=60)
-    (outcome, swap) = sim.pause_at_file_operation(
-      operation,
-      1m,
-      () => run_command("--cache-pages 2 add db 4 5"),
-      _ => {
-        move_folder("db", "retired")
-        move_folder("other", "db")
-      },
-    )
-
-    expect outcome == CommandResult { stdout: "linked 4 and 5\n5: 0 -> 1\n" }
-    if operation == 60 { expect swap is none }  // So no operation was left out.
-    if swap is none { return }
-
-    edited = if files_of("retired") == first { "db" } else { "retired" }
-    if edited == "retired" { expect files_of("db") == second }
-    prints("verify {edited}", "ok: 5 topics, 4 links, highest number 1, 4 pages\n")
-    expect files_of(edited)[1..] == [none, none]
-  })
-}
-
-test "an edit that waits for a database follows it, if it's swapped during the wait"
-    with scenarios {
-  with_path(() => {
-    prints("init other", "created\n")
-
-    // The first edit is paused while it holds the lock.
-    (_, second) = sim.pause_at_file_operation(
-      20,
-      1m,
-      () => run_command("add db 4 5"),
-      _ => {
-        process = start_command("add db 8 9")
-        expect process.wait_for_exit(1s) is none
-        move_folder("db", "retired")
-        move_folder("other", "db")
-        process
-      },
-    )
-
-    expect (try second).wait_for_exit(1m) == 0
-    prints("core retired 5 8", "5 1\n8 0\n")
-    prints("core db 5 8", "5 0\n8 1\n")
-  })
-}
-
-test "a commit that only reached the end of the page file is reported" with scenarios {
-  with_path(() => {
-    before = page_file()
-    star = List.filled_by(200, i => "add 1 {i + 10}\n").join("")
-    loads(star)
-    after = page_file()
-    write_file("db/pages", before + after[before.size..])
-
-    for arguments in ["verify db", "core db 10", "add db 1 3"] {
-      refuses(arguments, 3, "the database is damaged: the page file is longer than its header says")
-    }
-  })
-}
-
-test "init doesn't take somebody's file named pages for a database" with scenarios {
-  with_machine(() => {
-    write_file("site/pages", "home\nabout\n")
-    refuses("init site", 3, "the database is damaged: the page file ends before page 0")
-  })
-}
-
-test "no command succeeds, or changes a file, where pages isn't a page file" with scenarios {
-  with_machine(() => {
-    unknown_format = page.encode(0, page.blank()).list()
-    write_file("db/pages", each(List<u8>(), List.filled(8192, u8('x')), unknown_format))
-    write_file("db/redo.draft", "somebody's notes")
-    write_file("edits", "add 1 3\n")
-    before = files_of("db")
-
-    outcome = run_command(each(Concurrent.all).arguments)
-    expect outcome.exit_code == 3 and outcome.stdout.is_empty()
-    expect files_of("db") == before
   })
 }
