@@ -2,8 +2,11 @@
 import random
 import server/scenarios { CommandResult, read_file_bytes, run_command, start_command, write_file }
 import ./fixtures { random_pair }
-import ./model { Site, differences }
+import ./model { Site }
 import ./page
+import ./scenarios/sites {
+  expect_members, expect_stored, expected_changes, random_line, topics, with_random_sites,
+}
 
 pub fn with_machine(scene: fn()) { scenarios.run(main, autostart: false, scene) }
 
@@ -349,24 +352,6 @@ test "a batch with a bad line changes nothing" with scenarios {
   })
 }
 
-test "a batch that was cut off in the middle of a line is refused" with scenarios {
-  with_empty(() => {
-    refuses_batch("add 1 2\nadd 12 3", "line 2: {cut_short}")
-
-    applies(
-      "add 1 2\r\nadd 12 34\r\nadd 12 3\r\n",
-      "3 added, 0 removed, 0 unchanged\n5 promoted, 0 demoted, 5 searched\n",
-    )
-
-    write_file("edits", "remove 1 2\n\nremove 12 3")
-    refuses("apply db edits", 2, "line 3: {cut_short}")
-    refuses_batch("add 3 34\n# and now the remov", "line 2: {cut_short}")
-    refuses_batch("add 3 34\nadd 5", "line 2: {cut_short}")
-    refuses_batch("add 7 7\nadd 3 34", "line 1: a topic can't be linked to itself")
-    prints("top db", "1 1\n2 1\n3 1\n12 1\n34 1\n")
-  })
-}
-
 test "a merge in a batch moves those who have joined by then" with scenarios {
   with_duplicate(() => {
     runs("merge db 1 2")
@@ -384,156 +369,6 @@ test "a merge in a batch moves those who have joined by then" with scenarios {
         + "0 joined, 0 left, 0 unchanged\n",
     )
   })
-}
-
-test "a batch that would end differently if it were sent again is refused" with scenarios {
-  with_duplicate(() => {
-    before = files_of("db")
-    for (batch, number) in [
-      ("merge 1 2\njoin 12 1\n", 1),                      // A second run would move 12.
-      ("# Today\n\nleave 7 2\nmerge 1 2\n", 4),           // It would take 7 out of both.
-      ("merge 5 3\nmerge 2 3\nadd 8 9\nmerge 1 2\n", 2),  // It would move 1's members on to 3.
-    ] {
-      refuses_batch(batch, "line {number}: {not_repeatable}")
-    }
-
-    refuses_batch("merge 1 2\njoin 12 1\nadd 1\n", "line 3: {bad_form}")
-    expect files_of("db") == before
-  })
-}
-
-test "a triangle that a member closes outlasts a remove and a refused merge" with scenarios {
-  with_empty(() => {
-    applies(
-      "\u{feff}# A path, which member 7 closes into a triangle\n"
-        + "add 1 2\nadd 2 3\nadd 3 4\njoin 7 1\njoin 7 3\njoin 8 4\n",
-      "4 added, 0 removed, 0 unchanged\n7 promoted, 0 demoted, 7 searched\n"
-        + "3 joined, 0 left, 0 unchanged\n",
-    )
-    prints("remove db 3 1", "3 and 1 stay linked by their members\n")
-    prints("remove db 4 3 --explain", "unlinked 4 and 3\nsearched at 1: 4\n4: 1 -> 0\n")
-    refuses_batch(
-      "# A second run would move member 9\nmerge 1 2\njoin 9 1\n",
-      "line 2: {not_repeatable}",
-    )
-    prints("topics db 7", "1\n3\n")
-    prints("core db 4 3 9", "4 0\n3 2\n9 0\n")
-    prints("verify db", "ok: 3 topics, 3 links, highest number 2, 8 pages\n")
-  })
-}
-
-test "lines like those are taken where a second run would change nothing" with scenarios {
-  with_duplicate(() => {
-    (batch, members) = each(
-      ("merge 1 2\njoin 7 1\n", "7\n8\n9\n10\n11\n"),
-      ("leave 8 2\nmerge 1 2\n", "7\n9\n10\n11\n"),
-      ("merge 2 3\nmerge 6 2\n", ""),
-      ("merge 1 2\nmerge 2 1\n", ""),
-    )
-    for _ in 0..2 {
-      loads(batch)
-      prints("members db 2", members)
-    }
-  })
-}
-
-// Some of these begin like others, so a cut can turn one edit into another.
-const topics: List<Int> = [1, 2, 12, 21]
-
-type TopicIndex = Int where 0 <= it < 4
-
-type Line =
-  | edit_link(TopicIndex, TopicIndex, Bool)
-  | edit_member(TopicIndex, Bool)
-  | comment
-  | spaces
-  | blank
-
-type Lines = List<(Line, Bool)> where it.size <= 6  // The Bool puts a CR before the line's LF.
-
-// Returns the line's text, and makes its edit in the model.
-fn write_line(line: Line, edit model: Site) -> Text {
-  match line {
-    :edit_link(a, b, is_added) if a != b => {
-      model.by_hand.set(a, b, is_added)
-      "{if is_added { "add" } else { "remove" }} {topics[a]} {topics[b]}"
-    }
-    :edit_member(topic, is_in) => {
-      model.set_member(7, topic, is_in)
-      "{if is_in { "join" } else { "leave" }} 7 {topics[topic]}"
-    }
-    :comment => "# add 1 2"
-    :spaces => " \t"
-    else => ""
-  }
-}
-
-fn expect_stored(site: Site) {
-  model = site.graph()
-  var numbers = "", joined = ""
-  for index, core in model.cores() {
-    numbers.add("{topics[index]} {core}\n")
-    others = model.neighbors[index].sorted().map(other => "{topics[other]}\n")
-    prints("neighbors db {topics[index]}", others.join(""))
-    if site.members[index].has(7) { joined.add("{topics[index]}\n") }
-  }
-
-  prints("topics db 7", joined)
-  prints("core db 1 2 12 21", numbers)
-}
-
-test "wherever a batch is cut, only its whole lines count, and it can be run again" (lines: Lines)
-    with scenarios {
-  with_empty(() => {
-    var model = Site.new(topics.size)
-    for (a, b) in [(0, 1), (0, 2), (1, 2)] { model.by_hand.set(a, b, true) }
-    for topic in [2, 3] { model.set_member(7, topic, true) }
-    start = "add 1 2\nadd 1 12\nadd 2 12\njoin 7 12\njoin 7 21\n"
-    loads(start)
-    pages = page_file()
-
-    // For each cut that falls between lines, this has the links that the lines before it leave.
-    var batch = "", between_lines = Map.of_pairs([(0, model)])
-    for (line, has_return) in lines {
-      batch.add(write_line(line, edit model) + if has_return { "\r\n" } else { "\n" })
-      between_lines[batch.size] = model
-    }
-
-    write_file("whole", batch)
-    var line_number = 0
-    for size in 0..=batch.size {
-      write_file("db/pages", pages)
-      write_file("cut", batch[..size])
-      if between_lines.get(size) is some(so_far) {
-        line_number += 1
-        loads(batch[..size])
-        expect_stored(so_far)
-        runs("apply db whole")
-        expect_stored(model)
-      } else {
-        refuses_batch(batch[..size], "line {line_number}: {cut_short}")
-        refuses("apply db cut", 2, "line {line_number}: {cut_short}")
-        expect files_of("db") == [pages, none, none]
-      }
-    }
-  })
-}
-
-// Returns what a join, a leave or a merge should print after its first line.
-fn expected_changes(before: Site, after: Site) -> Text {
-  var output = ""
-  for (verb, had_it) in [("unlinked", before.graph()), ("linked", after.graph())] {
-    for (a, b) in differences(before.graph(), after.graph()) {
-      if had_it.has(a, b) { output.add("{verb} {topics[a]} and {topics[b]}\n") }
-    }
-  }
-
-  was = before.graph().cores()
-  for index, core in after.graph().cores() {
-    if core != was[index] { output.add("{topics[index]}: {was[index]} -> {core}\n") }
-  }
-
-  output
 }
 
 test "random joins and leaves print what the model says" with scenarios {
@@ -585,52 +420,6 @@ test "random merges print what the model says" with scenarios {
 
     expect_stored(site)
   })
-}
-
-// Returns a line for the members 0 to 3, and makes its edit in the model. With it comes the same
-// line with any merge written out as leaves and joins.
-fn random_line(edit rng: random.Rng, edit site: Site) -> (Text, Text) {
-  (member, is_set) = (rng.below(4), rng.below(3) > 0)
-  (a, b) = random_pair(edit rng, topics.size)
-  line = match rng.below(4) {
-    0 => {
-      moves = site.members[a].keys()
-        .sorted()
-        .map(id => { "leave {id} {topics[a]}\njoin {id} {topics[b]}\n" })
-
-      site.merge(a, b)
-      return ("merge {topics[a]} {topics[b]}\n", moves.join(""))
-    }
-    1 => write_line(:edit_link(a, b, is_set), edit site) + "\n"
-    else => {
-      site.set_member(member, a, is_set)
-      "{if is_set { "join" } else { "leave" }} {member} {topics[a]}\n"
-    }
-  }
-
-  (line, line)
-}
-
-// Runs `scene` on each of many databases, with the site that it holds and a copy of its page file.
-fn with_random_sites(scene: fn(edit random.Rng, Site, [u8])) {
-  var rng = random.new(1), site = Site.new(topics.size)
-  site.threshold = each(1, 2)
-  with_empty(() => {
-    runs("threshold db {site.threshold}")
-    for _ in 0..30 {
-      lines = List.filled_by(6, _ => random_line(edit rng, edit site).1)
-      loads(lines.join(""))
-      pages = page_file()
-      scene(edit rng, site, pages)
-      write_file("db/pages", pages)
-    }
-  })
-}
-
-fn expect_members(site: Site) {
-  for index, members in site.members {
-    prints("members db {topics[index]}", members.keys().sorted().map(id => "{id}\n").join(""))
-  }
 }
 
 test "a merge line counts the links and memberships of its leaves and joins" with scenarios {
@@ -716,41 +505,6 @@ test "a merge hands FROM's links and number to INTO, and its neighbors keep thei
         + "4 joined, 2 left, 1 unchanged\n",
     )
     prints("top db", "2 2\n100 2\n101 2\n102 2\n103 2\n104 2\n105 2\n")
-  })
-}
-
-test "with merges too, a cut batch and then the whole one end as the whole one does"
-    with scenarios {
-  var refused = 0
-  with_random_sites((edit rng, start, pages) => {
-    var site = start
-    lines = List.filled_by(5, _ => random_line(edit rng, edit site).0)
-    exit_code = run_command("apply db", input: lines.join("")).exit_code
-    if exit_code != 0 {
-      expect exit_code == 2 and files_of("db") == [copy pages, none, none]
-      refused += 1
-    }
-
-    for size in 1..=lines.size {
-      write_file("db/pages", pages)
-      _ = run_command("apply db", input: lines[..size].join(""))
-      expect run_command("apply db", input: lines.join("")).exit_code == exit_code
-      if exit_code == 0 {
-        expect_stored(site)
-        expect_members(site)
-      }
-    }
-  })
-
-  expect 0 < refused <= 15
-}
-
-test "a byte-order mark is skipped at the start of a batch, but isn't a whole line" with scenarios {
-  with_path(() => {
-    refuses_batch("\u{feff}", "line 1: {cut_short}")
-    refuses_batch("\n\u{feff}add 1 3\n", "line 2: {bad_form}")
-    loads("\u{feff}add 1 3\n")
-    prints("top db", "1 2\n2 2\n3 2\n")
   })
 }
 
