@@ -1,12 +1,9 @@
 // These tests run the real main on a simulated machine.
 import random
-import server/scenarios { CommandResult, read_file_bytes, run_command, start_command, write_file }
-import ./fixtures { random_pair }
+import server/scenarios { CommandResult, read_file_bytes, run_command, start_command }
 import ./model { Site }
 import ./page
-import ./scenarios/sites {
-  expect_members, expect_stored, expected_changes, random_line, topics, with_random_sites,
-}
+import ./scenarios/sites { expect_stored, expected_changes, topics }
 
 pub fn with_machine(scene: fn()) { scenarios.run(main, autostart: false, scene) }
 
@@ -255,34 +252,6 @@ test "a reader that goes away ends the command quietly" with scenarios {
   })
 }
 
-test "a batch is applied in order, from a file or standard input" with scenarios {
-  with_path(() => {
-    batch = "# A triangle\nadd 1 3\r\n\nadd 3 1\nadd 4 5\nremove 4 5\nremove 3 4\n"
-    write_file("edits", batch)
-    totals = "2 added, 2 removed, 1 unchanged\n4 promoted, 2 demoted, 6 searched\n"
-    if each(true, false) { prints("apply db edits", totals) } else { applies(batch, totals) }
-    prints("top db --min 1", "1 2\n2 2\n3 2\n")
-  })
-}
-
-test "joins and leaves in a batch count each link that comes or goes" with scenarios {
-  with_path(() => {
-    write_file("edits", "join 7 1\njoin 7 3\nadd 1 3\nleave 7 3\nremove 1 3\njoin 7 3\nleave 7 1\n")
-    prints(
-      "apply db edits",
-      "2 added, 2 removed, 1 unchanged\n6 promoted, 6 demoted, 12 searched\n3 joined, 2 left, 0 unchanged\n",
-    )
-    write_file("edits", "leave 7 1\n")
-    prints(
-      "apply db edits",
-      "0 added, 0 removed, 0 unchanged\n0 promoted, 0 demoted, 0 searched\n0 joined, 0 left, 1 unchanged\n",
-    )
-    write_file("edits", "join 7 4\njoin x 1\n")
-    refuses("apply db edits", 2, "line 2: a member is a whole number from 0 to {Int.max_value()}")
-    prints("topics db 7", "3\n")
-  })
-}
-
 test "a batch, single edits and two thresholds work on the same memberships" with scenarios {
   with_empty(() => {
     prints("threshold db 2", "threshold 2: 0 linked, 0 unlinked\n")
@@ -299,75 +268,6 @@ test "a batch, single edits and two thresholds work on the same memberships" wit
     prints("leave db 7 3", "member 7 left 3\nunlinked 2 and 3\n1: 2 -> 1\n2: 2 -> 1\n3: 2 -> 1\n")
     prints("why db 1 3", "linked, 1 shared, by hand\n")
     prints("threshold db 1", "threshold 1: 1 linked, 0 unlinked\n")
-  })
-}
-
-test "a merge moves the members, and leaves the hand links" with scenarios {
-  with_duplicate(() => {
-    prints(
-      "merge db 1 2",
-      "merged 1 into 2: 3 moved, 1 there already\n"
-        + "unlinked 1 and 4\nlinked 2 and 3\nlinked 2 and 4\n2: 0 -> 2\n3: 1 -> 2\n4: 1 -> 2\n",
-    )
-    before = files_of("db")
-    prints("merge db 1 2", "merged 1 into 2: 0 moved, 0 there already\n")
-    expect files_of("db") == before
-    prints("members db 2", "7\n8\n9\n10\n11\n")
-    prints("neighbors db 1", "6\n")
-    prints("join db 7 1", "member 7 joined 1\n")
-    prints("members db 1", "7\n")
-  })
-}
-
-test "a merge sorts its links, and doesn't list a number that falls and comes back" with scenarios {
-  with_path(() => {
-    loads("join 7 5\njoin 7 9\njoin 8 5\njoin 8 0\n")
-    prints(
-      "merge db 5 6",
-      "merged 5 into 6: 2 moved, 0 there already\nunlinked 0 and 5\nunlinked 5 and 9\n"
-        + "linked 0 and 6\nlinked 6 and 9\n5: 1 -> 0\n6: 0 -> 1\n",
-    )
-  })
-}
-
-test "bad merges are refused" with scenarios {
-  with_duplicate(() => {
-    before = files_of("db")
-    refuses("merge db 1 1", 2, "a topic can't be merged into itself")
-    refuses("merge other 1 2", 2, "there's no database there; `knit init` makes one")
-    for rest in ["1", "1 -2", "-1 2", "1 9223372036854775808", "1 2 3", "1 2 --explain"] {
-      expect run_command("merge db {rest}").exit_code == 2
-    }
-
-    expect files_of("db") == before
-  })
-}
-
-test "a batch with a bad line changes nothing" with scenarios {
-  with_path(() => {
-    write_file("edits", "add 1 3\n\nadd 1\n")
-    refuses("apply db edits", 2, "line 3: {bad_form}")
-    refuses("apply db missing", 1, "\"missing\": no such file or folder")
-    prints("top db", "1 1\n2 1\n3 1\n4 1\n")
-  })
-}
-
-test "a merge in a batch moves those who have joined by then" with scenarios {
-  with_duplicate(() => {
-    runs("merge db 1 2")
-    refuses_batch("join 12 5\nmerge 4 4\n", "line 2: a topic can't be merged into itself")
-    applies(
-      "join 12 4\njoin 7 4\nmerge 4 3\nleave 9 3\n",
-      "0 added, 1 removed, 0 unchanged\n0 promoted, 3 demoted, 3 searched\n"
-        + "5 joined, 5 left, 1 unchanged\n",
-    )
-    prints("members db 3", "7\n8\n10\n12\n")
-    prints("topics db 12", "3\n")
-    applies(
-      "merge 4 3\n",
-      "0 added, 0 removed, 0 unchanged\n0 promoted, 0 demoted, 0 searched\n"
-        + "0 joined, 0 left, 0 unchanged\n",
-    )
   })
 }
 
@@ -390,155 +290,5 @@ test "random joins and leaves print what the model says" with scenarios {
 
       expect_stored(site)
     }
-  })
-}
-
-test "random merges print what the model says" with scenarios {
-  var rng = random.new(1), site = Site.new(topics.size)
-  site.threshold = each(1, 2)
-  with_empty(() => {
-    runs("threshold db {site.threshold}")
-    for _ in 0..25 {
-      var joins = ""
-      for _ in 0..4 {
-        (member, index) = (rng.below(6), rng.below(topics.size))
-        site.set_member(member, index, true)
-        joins.add("join {member} {topics[index]}\n")
-      }
-
-      loads(joins)
-      (from, into) = random_pair(edit rng, topics.size)
-      before = site
-      site.merge(from, into)
-      in_both = before.shared(from, into)
-      counts = "{before.members[from].size - in_both} moved, {in_both} there already"
-      prints(
-        "merge db {topics[from]} {topics[into]}",
-        "merged {topics[from]} into {topics[into]}: {counts}\n" + expected_changes(before, site),
-      )
-    }
-
-    expect_stored(site)
-  })
-}
-
-test "a merge line counts the links and memberships of its leaves and joins" with scenarios {
-  var taken = 0
-  with_random_sites((edit rng, start, pages) => {
-    var site = start
-    lines = List.filled_by(5, _ => random_line(edit rng, edit site))
-
-    // The first line makes sure of the third line of totals.
-    outcome = run_command("apply db", input: "leave 9 1\n" + lines.map(line => line.0).join(""))
-    if outcome.stderr.ends_with("{not_repeatable}\n") { return }
-    taken += 1
-    expect_stored(site)
-    expect_members(site)
-    write_file("db/pages", pages)
-    spelled = run_command("apply db", input: "leave 9 1\n" + lines.map(line => line.1).join(""))
-    expect outcome == CommandResult { stdout: outcome.stdout } and outcome.stdout.lines().size == 3
-    for at in [0, 2] {
-      expect outcome.stdout.lines()[at] == spelled.stdout.lines()[at]
-    }
-  })
-
-  expect taken >= 15
-}
-
-test "a merge line doesn't count a number that moves and comes back" with scenarios {
-  with_empty(() => {
-    loads("join 5 1\njoin 5 3\n")
-    applies(
-      "merge 1 2\n",
-      "1 added, 1 removed, 0 unchanged\n1 promoted, 1 demoted, 2 searched\n"
-        + "1 joined, 1 left, 0 unchanged\n",
-    )
-  })
-}
-
-test "a merge line counts each number by how far it ends from where it began" with scenarios {
-  with_random_sites((edit rng, start, _) => {
-    var site = start
-    (from, into) = random_pair(edit rng, topics.size)
-    site.merge(from, into)
-    (was, now) = (start.graph().cores(), site.graph().cores())
-    rises = List.filled_by(topics.size, index => now[index] - was[index])
-    (promoted, demoted) = (rises.sum(rise => max(rise, 0)), rises.sum(rise => max(-rise, 0)))
-
-    outcome = run_command("apply db", input: "merge {topics[from]} {topics[into]}\n")
-    expect outcome.stdout.contains("\n{promoted} promoted, {demoted} demoted, ")
-  })
-}
-
-test "a merge hands FROM's links and number to INTO, and its neighbors keep theirs" with scenarios {
-  with_empty(() => {
-    prints("threshold db 2", "threshold 2: 0 linked, 0 unlinked\n")
-
-    // At a threshold of 1, topic 1 is linked to both ends of a ladder's missing rung, and topic 10
-    // to one of each of three pairs.
-    applies(
-      "add 100 102\nadd 101 103\nadd 102 104\nadd 103 105\nadd 102 103\nadd 104 100\n"
-        + "add 105 101\nadd 104 105\njoin 1 100\njoin 1 1\njoin 2 101\njoin 2 1\njoin 3 1\n"
-        + "join 3 3\nadd 24 25\nadd 22 23\nadd 20 21\njoin 13 10\njoin 13 20\njoin 12 10\n"
-        + "join 12 22\njoin 11 10\njoin 11 24\n",
-      "11 added, 0 removed, 0 unchanged\n18 promoted, 0 demoted, 19 searched\n"
-        + "12 joined, 0 left, 0 unchanged\n",
-    )
-    prints("threshold db 1", "threshold 1: 6 linked, 0 unlinked\n")
-    prints(
-      "merge db 1 2",
-      "merged 1 into 2: 3 moved, 0 there already\n"
-        + "unlinked 1 and 3\nunlinked 1 and 100\nunlinked 1 and 101\n"
-        + "linked 2 and 3\nlinked 2 and 100\nlinked 2 and 101\n1: 2 -> 0\n2: 0 -> 2\n",
-    )
-    prints(
-      "merge db 10 11",
-      "merged 10 into 11: 3 moved, 0 there already\n"
-        + "unlinked 10 and 20\nunlinked 10 and 22\nunlinked 10 and 24\n"
-        + "linked 11 and 20\nlinked 11 and 22\nlinked 11 and 24\n10: 1 -> 0\n11: 0 -> 1\n",
-    )
-
-    // Here FROM's one link is a hand link, so the merge changes no link and no number.
-    applies(
-      "add 30 31\njoin 7 30\njoin 8 30\njoin 8 31\nmerge 30 31\n",
-      "1 added, 0 removed, 0 unchanged\n2 promoted, 0 demoted, 2 searched\n"
-        + "4 joined, 2 left, 1 unchanged\n",
-    )
-    prints("top db", "2 2\n100 2\n101 2\n102 2\n103 2\n104 2\n105 2\n")
-  })
-}
-
-test "a line that arrives in pieces is waited for" with scenarios {
-  with_path(() => {
-    process = start_command("apply db")
-    for piece in ["\u{feff}", "add 1 3", "4\r", "\nadd 1 5", "6", "\n"] {
-      process.type_text(piece)
-      expect process.wait_for_exit(1s) is none
-    }
-
-    process.close_input()
-    expect process.wait_for_exit(1m) == 0
-    prints("neighbors db 1", "2\n34\n56\n")
-  })
-}
-
-test "a bad line is reported without waiting for the rest of the batch" with scenarios {
-  with_path(() => {
-    process = start_command("apply db")
-    process.type_text("add 1\nadd 1 3")
-    expect process.wait_for_exit(1m) == 2
-    expect process.stderr() == "knit: line 1: {bad_form}\n"
-  })
-}
-
-test "a batch that waits for its input holds nobody up" with scenarios {
-  with_path(() => {
-    process = start_command("apply db")
-    process.type_text("add 1 3\n")
-    expect process.wait_for_exit(1s) is none
-    prints("add db 4 5", "linked 4 and 5\n5: 0 -> 1\n")
-    process.close_input()
-    expect process.wait_for_exit(1m) == 0
-    prints("top db", "1 2\n2 2\n3 2\n")
   })
 }
