@@ -122,6 +122,13 @@ pub fn edit_membership(
     } by {
       if a < b {
         mirror.memberships.shared_after_set(was.memberships, member, topic, a, b)
+
+        // One case at a time keeps this quick.
+        prove mirror.pairs.count(a, b) == mirror.memberships.shared(a, b) by {
+          cases is_in
+          cases a == topic
+          cases b == topic
+        }
       }
     }
   }
