@@ -125,7 +125,6 @@ pub fn edit_membership(
 
         // One case at a time keeps this quick.
         prove mirror.pairs.count(a, b) == mirror.memberships.shared(a, b) by {
-          cases is_in
           cases a == topic
           cases b == topic
         }
